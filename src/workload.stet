@@ -1,0 +1,90 @@
+// Tasks, and the file that describes them. Each line of it is one task:
+//
+//     editor: start 1s, run 2ms, wait 60ms, run 1ms, wait 90ms, repeat 100
+import ./times { Span, Time }
+
+pub type Count = Int where it >= 1
+
+// A task computes for `run`, gives up the processor, and is ready again after `wait`.
+pub data Burst { run: Span, wait: Time = 0 }
+
+// A task goes through its bursts `repeat` times, and finishes at the end of its last run.
+pub data Task { name: Text, bursts: List<Burst>, start: Time = 0, repeat: Count = 1 }
+  where bursts.size > 0
+
+pub type Workload = List<Task> where it.size > 0
+
+pub table Problem | message: Str {
+  not_utf8        | "the line isn't UTF-8"
+  no_colon        | "expected a name and a colon, as in `editor: run 2ms, wait 60ms`"
+  bad_name        | "a name is made of ASCII letters, digits, `_`, `-` and `.`"
+  repeated_name   | "an earlier task has this name"
+  bad_clause      | "expected `run`, `wait`, `start` or `repeat`, and one value, between commas"
+  bad_time        | "expected a time, such as 250us, 1.5ms or 2s"
+  zero_time       | "the time has to be at least 1us"
+  bad_count       | "`repeat` takes a whole number, from 1 up"
+  repeated_clause | "only `run` and `wait` can be given more than once"
+  stray_wait      | "a `wait` has to come right after a `run`"
+  no_run          | "a task needs at least one `run`"
+}
+
+pub data BadLine { number: Int, problem: Problem }
+pub data NoTasks {}
+
+const byte_order_mark = "\u{feff}"
+const name_characters = ascii_set_where(c => c.is_letter() or c.is_digit() or c is '_' | '-' | '.')
+
+pub fn parse(file: [u8]) -> Workload {
+  var tasks = List<Task>(), names = Set<Text>(), number = 0
+  for line in (file.strip_prefix(byte_order_mark) else file).split('\n') {
+    number += 1
+    (content, _comment) = line.cut('#')
+    if content.trim().is_empty() { continue }
+    task = parse_task(content) catch problem { fail BadLine { number, problem } }
+    if names.has(task.name) { fail BadLine { number, problem: :repeated_name } }
+    names.add(task.name)
+    tasks.push(task)
+  }
+
+  if tasks.is_empty() { fail NoTasks {} }
+  tasks
+}
+
+fn parse_task(line: [u8]) -> Task {
+  text = line.utf8() else fail Problem.not_utf8
+  (label, some(clauses)) = text.cut(':') else fail Problem.no_colon
+  name = label.trim()
+  if name.is_empty() or name.skip(0, name_characters) < name.size { fail Problem.bad_name }
+
+  var bursts = List<Burst>(), start: Time? = none, repeat: Count? = none, follows_run = false
+  for clause in clauses.split(',') {
+    [keyword, value] = clause.words().list() else fail Problem.bad_clause
+    match keyword {
+      "run" => bursts.push(Burst { run: parse_span(value) })
+      "wait" if follows_run => bursts[bursts.size - 1].wait = parse_time(value)
+      "wait" => fail Problem.stray_wait
+      "start" => set_once(edit start, parse_time(value))
+      "repeat" => set_once(edit repeat, parse_count(value))
+      else => fail Problem.bad_clause
+    }
+
+    follows_run = keyword == "run"
+  }
+
+  if bursts.is_empty() { fail Problem.no_run }
+  Task { name, bursts, start: start else 0, repeat: repeat else 1 }
+}
+
+fn set_once<T>(edit setting: T?, take value: T) {
+  if setting is not none { fail Problem.repeated_clause }
+  setting = value
+}
+
+fn parse_time(text: Str) -> Time { times.parse(text) else fail Problem.bad_time }
+
+fn parse_span(text: Str) -> Span { Span.of(parse_time(text)) else fail Problem.zero_time }
+
+fn parse_count(text: Str) -> Count {
+  number = text.to_int() else fail Problem.bad_count
+  Count.of(number) else fail Problem.bad_count
+}

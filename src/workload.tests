@@ -1,0 +1,64 @@
+test "a line describes a task" {
+  expect parse("editor: start 1s, run 2ms, wait 60ms, run 50us, repeat 3") == [
+    Task {
+      name: "editor",
+      bursts: [Burst { run: 2000, wait: 60_000 }, Burst { run: 50 }],
+      start: 1_000_000,
+      repeat: 3,
+    },
+  ]
+}
+
+test "comments, blank lines, CR LF and a byte-order mark are skipped" {
+  expect parse("\u{feff}# two tasks\r\n\r\n a :\trun 1us # quick\r\nb:run 2us\r\n") == [
+    Task { name: "a", bursts: [Burst { run: 1 }] },
+    Task { name: "b", bursts: [Burst { run: 2 }] },
+  ]
+}
+
+test "a workload needs a task" {
+  expect parse(each("", "\n", "# a: run 1ms")) fails NoTasks {}
+}
+
+test "a mistake is reported with its line" {
+  (line, problem) = each(
+    ("b run 1ms", Problem.no_colon),
+    (": run 1ms", Problem.bad_name),
+    ("b c: run 1ms", Problem.bad_name),
+    ("a: run 1ms", Problem.repeated_name),
+    ("b:", Problem.bad_clause),
+    ("b: run 1ms wait 1ms", Problem.bad_clause),
+    ("b: sleep 1ms", Problem.bad_clause),
+    ("b: run 1", Problem.bad_time),
+    ("b: run 1ms, wait -1ms", Problem.bad_time),
+    ("b: run 0ms", Problem.zero_time),
+    ("b: run 1ms, repeat 0", Problem.bad_count),
+    ("b: run 1ms, repeat 99999999999999999999", Problem.bad_count),
+    ("b: start 1s, run 1ms, start 1s", Problem.repeated_clause),
+    ("b: wait 1ms, run 1ms", Problem.stray_wait),
+    ("b: run 1ms, wait 1ms, wait 1ms", Problem.stray_wait),
+    ("b: start 1s", Problem.no_run),
+  )
+
+  expect parse("a: run 1ms\n\n{line}\n") fails BadLine { number: 3, problem }
+  expect parse([0xff]) fails BadLine { number: 1, problem: :not_utf8 }
+}
+
+test "any task reads back as it was written" (
+  first: Burst,
+  rest: List<Burst>,
+  start: Time,
+  repeat: Count,
+) {
+  bursts = [first] + rest
+  clauses = bursts.map(burst => "run {burst.run}us, wait {burst.wait}us").join(", ")
+  expect parse("a: start {start}us, {clauses}, repeat {repeat}")
+    == [Task { name: "a", bursts, start, repeat }]
+}
+
+test "a damaged file is read or refused, without a panic" (position: u16, new_byte: u8?) {
+  var file = copy "a: start 1s, run 2.5ms, wait 60ms, repeat 3 # é\nb: run 1s\n".bytes
+  index = Int(position) % file.size
+  if new_byte is some(byte) { file[index] = byte } else { file.truncate(index) }
+  _ = parse(file) catch _ { return }
+}

@@ -11,6 +11,11 @@ pub type Time = Int where 0 <= it <= max_time
 // A length of time that isn't zero.
 pub type Span = Int where 1 <= it <= max_time
 
+// A time came out above `max_time`.
+pub data TooLong {}
+
+pub fn add(time: Time, more: Time) -> Time { Time.of(time + more) else fail TooLong {} }
+
 // Reads a time such as 250us, 1.5ms or 2s.
 pub fn parse(text: Str) -> Time? { Time.of((try time.parse_duration(text)).micros()) }
 

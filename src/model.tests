@@ -1,0 +1,117 @@
+// A plain version of the simulation. It goes one microsecond at a time, keeps its queues in lists,
+// and visits every task at a boost. It shares only types with the real one.
+import ./policy { Policy }
+import ./queues { TaskId }
+import ./simulation { Event }
+import ./workload { Burst, Task }
+
+data PlainTask {
+  bursts: List<Burst>,
+  wakes_at: Int?,
+  level: Int = 0,
+  used: Int = 0,
+  turn: Int = 0,
+  done: Int = 0,
+}
+
+type Model {
+  policy: Policy,
+  tasks: List<PlainTask>,
+  queues: List<List<TaskId>>,
+  events: List<(Int, Event)> = [],
+}
+
+// It reports a `ran` for each microsecond, and every boost.
+pub fn events(tasks: [Task], policy: Policy) -> List<(Int, Event)> {
+  var model = Model {
+    policy,
+    tasks: tasks.map(task => PlainTask {
+      bursts: List.filled(task.repeat, task.bursts).flat_map(pass => pass),
+      wakes_at: task.start,
+    }),
+    queues: List.filled(policy.slices.size, List<TaskId>()),
+  }
+
+  var now = 0, last: TaskId? = none, switching_until = 0
+  while model.tasks.any(task => not task.bursts.is_empty()) {
+    if now > 0 and now % policy.settings.boost_period == 0 { model.boost(now) }
+    model.wake(now)
+    if now >= switching_until and model.first_in_line() is some(id) {
+      if last != id {
+        model.events.push((now, :switched(id)))
+        last = id
+        switching_until = now + policy.settings.switch_cost
+      }
+
+      if now >= switching_until { model.tick(now, id) }
+    }
+
+    now += 1
+  }
+
+  model.events
+}
+
+fn Model.first_in_line(self) -> TaskId? { @queues.flat_map(queue => queue).first() }
+
+fn Model.leave_queue(edit self, id: TaskId) {
+  for edit queue in @queues { queue.retain(other => other != id) }
+}
+
+fn Model.go_to_back(edit self, id: TaskId) {
+  @leave_queue(id)
+  @queues[@tasks[id].level].push(id)
+}
+
+fn Model.boost(edit self, now: Int) {
+  if @first_in_line() is some(id) and @tasks[id].turn > 0 { @go_to_back(id) }
+  everyone = @queues.flat_map(queue => queue)
+  for edit queue in @queues { queue.clear() }
+  @queues[0] = everyone
+  for edit task in @tasks { task = PlainTask { ..task, level: 0, used: 0, turn: 0 } }
+  @events.push((now, :boosted))
+}
+
+fn Model.wake(edit self, now: Int) {
+  for id in 0..@tasks.size {
+    if @tasks[id].wakes_at == now {
+      @go_to_back(TaskId(id))
+      @events.push((now, :woke(TaskId(id), @tasks[id].level)))
+    }
+  }
+}
+
+fn Model.tick(edit self, now: Int, id: TaskId) {
+  var task = @tasks[id]
+  slice = @policy.slices[task.level]
+  allowance = slice * @policy.settings.slices_per_allowance
+  @events.push((now, :ran(id, task.level, 1)))
+  task.used += 1
+  task.turn += 1
+  task.done += 1
+
+  is_turn_over = task.turn == slice or task.used == allowance
+  drops = task.used == allowance and task.level + 1 < @policy.slices.size
+  if task.used == allowance { task.used = 0 }
+  if drops { task.level += 1 }
+  if is_turn_over {
+    @events.push((now + 1, if drops { :dropped(id, task.level) } else { :turn_ended(id) }))
+  }
+
+  var wait: Int? = none
+  if task.done == task.bursts[0].run {
+    wait = task.bursts.remove(0).wait
+    task.done = 0
+  }
+
+  if task.bursts.is_empty() {
+    @events.push((now + 1, :finished(id)))
+  } else if wait is some(time) {
+    task.wakes_at = now + 1 + time
+    @events.push((now + 1, :yielded(id)))
+  }
+
+  if is_turn_over or wait is not none { task.turn = 0 }
+  @tasks[id] = task
+  if wait is not none { @leave_queue(id) } else if is_turn_over { @go_to_back(id) }
+}

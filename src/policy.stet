@@ -1,0 +1,20 @@
+// The choices that a kernel's designer makes: a table of slices, and the settings around it.
+import ./accounts { Limits }
+import ./queues { max_levels }
+import ./times { Span, Time, TooLong }
+import ./workload { Count }
+
+// The slice of each level, from the top down.
+pub type Slices = List<Span> where 1 <= it.size <= max_levels
+
+// The part of a policy that isn't tuned.
+pub data Settings { slices_per_allowance: Count, boost_period: Span, switch_cost: Time }
+
+pub data Policy { slices: Slices, settings: Settings }
+
+pub fn Policy.levels(self) -> List<Limits> {
+  @slices.map(slice => {
+    allowance = slice.checked_mul(@settings.slices_per_allowance) else fail TooLong {}
+    Limits { slice, allowance: Span.of(allowance) else fail TooLong {} }
+  })
+}

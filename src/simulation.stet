@@ -1,0 +1,165 @@
+// Runs a workload on one simulated processor, and reports what happens as a series of events.
+//
+// The clock jumps from one event to the next. Things that happen at the same moment are taken in
+// this order: the running task's stop, then a boost, then wake-ups in the workload's order.
+import ./accounts { Ledger, Limits }
+import ./policy { Policy, Settings }
+import ./queues { Level, Queues, TaskId }
+import ./times { Span, Time }
+import ./workload { Task, Workload }
+
+// `switched` and `ran` are reported at the moment when they begin.
+pub type Event =
+  | woke(TaskId, Level)  // It arrived, or finished a wait.
+  | switched(TaskId)
+  | ran(TaskId, Level, Span)
+  | turn_ended(TaskId)
+  | dropped(TaskId, Level)  // This ends its turn too. It holds the new level.
+  | yielded(TaskId)
+  | finished(TaskId)
+  | boosted  // Several boosts with nothing between them may be reported as one, the last.
+
+// How far a task has got through its bursts. `passes_left` includes the current one.
+data Progress { burst: Size, run_left: Time, passes_left: Int }
+
+data Sleeper { wakes_at: Time, task: TaskId }
+
+type Machine {
+  tasks: [Task],
+  levels: List<Limits>,
+  settings: Settings,
+  progress: List<Progress>,
+  ledger: Ledger,
+  queues: Queues,
+  sleepers: Heap<Sleeper>,
+  now: Time = 0,
+  next_boost: Int,
+  last_task: TaskId? = none,  // The processor can go back to this one without a switch.
+}
+
+// Calls `observe` with each event and its time, in order, until every task has finished.
+pub fn run<E>(tasks: Workload, policy: Policy, observe: fn(Time, Event) fails E) {
+  var machine = Machine.new(tasks, policy)
+  loop {
+    if machine.queues.pick() is none {
+      next = machine.sleepers.peek() else return
+      machine.now = max(machine.now, next.wakes_at)
+    }
+
+    machine.catch_up(observe)
+    task = machine.queues.pick() else panic("a task was queued, or has just woken")
+    if machine.last_task == task {
+      machine.run_task(task, observe)
+    } else {
+      machine.switch_to(task, observe)
+    }
+  }
+}
+
+fn Machine.new(tasks: [Task], policy: Policy) -> Machine {
+  arrivals =
+    List.filled_by(tasks.size, id => Sleeper { wakes_at: tasks[id].start, task: TaskId(id) })
+  Machine {
+    tasks,
+    levels: policy.levels(),
+    settings: policy.settings,
+    progress: tasks.map(task => Progress {
+      burst: 0,
+      run_left: task.bursts[0].run,
+      passes_left: task.repeat,
+    }),
+    ledger: Ledger.new(tasks.size),
+    queues: Queues.new(tasks.size),
+    sleepers: Heap.of(arrivals, wakes_first),
+    next_boost: policy.settings.boost_period,
+  }
+}
+
+fn wakes_first(a: Sleeper, b: Sleeper) -> Bool { (a.wakes_at, a.task) < (b.wakes_at, b.task) }
+
+// Takes the wake-ups and boosts that are due, in order. Some may have come during a switch.
+fn Machine.catch_up<E>(edit self, observe: fn(Time, Event) fails E) {
+  while @sleepers.peek() is some(Sleeper { wakes_at, task }) and wakes_at <= @now {
+    @sleepers.pop(wakes_first)
+    @boost_if_due(wakes_at, observe)
+    level = @ledger.get(task).level
+    @queues.push(level, task)
+    observe(wakes_at, :woke(task, level))
+  }
+
+  @boost_if_due(@now, observe)
+}
+
+fn Machine.boost_if_due<E>(edit self, moment: Time, observe: fn(Time, Event) fails E) {
+  if moment < @next_boost { return }
+
+  // A boost gives every task a new turn. One that's in the middle of its turn goes to the back of
+  // its queue first, or with frequent boosts it would keep the processor for good.
+  if @queues.pick() is some(task) and @ledger.get(task).turn_used > 0 {
+    @queues.remove_picked()
+    @queues.push(@ledger.get(task).level, task)
+  }
+
+  @queues.merge_into_top()
+  @ledger.boost()
+  latest = moment - moment % @settings.boost_period
+  @next_boost = latest + @settings.boost_period
+  observe(latest, :boosted)
+}
+
+// A switch can't be interrupted, but another task may come first by the time that it's done.
+fn Machine.switch_to<E>(edit self, task: TaskId, observe: fn(Time, Event) fails E) {
+  observe(@now, :switched(task))
+  @now = times.add(@now, @settings.switch_cost)
+  @last_task = task
+}
+
+// Runs the task that was picked until it stops, or until something happens that may preempt it.
+fn Machine.run_task<E>(edit self, task: TaskId, observe: fn(Time, Event) fails E) {
+  var account = @ledger.get(task)
+  time = min(min(@progress[task].run_left, account.turn_left(@levels)), @next_interrupt() - @now)
+  observe(@now, :ran(task, account.level, time))
+  @now = times.add(@now, time)
+  @progress[task].run_left -= time
+
+  outcome = account.charge(@levels, time)
+  match outcome {
+    :turn_goes_on => {}
+    :turn_ended => observe(@now, :turn_ended(task))
+    :dropped => observe(@now, :dropped(task, account.level))
+  }
+
+  if @progress[task].run_left == 0 {
+    account.give_up_turn()
+    @queues.remove_picked()
+    if @progress[task].next_burst(@tasks[task]) is some(wait) {
+      @sleepers.push(Sleeper { wakes_at: times.add(@now, wait), task }, wakes_first)
+      observe(@now, :yielded(task))
+    } else {
+      observe(@now, :finished(task))
+    }
+  } else if outcome is not :turn_goes_on {
+    @queues.remove_picked()
+    @queues.push(account.level, task)
+  }
+
+  @ledger.set(task, account)
+}
+
+fn Machine.next_interrupt(self) -> Int {
+  if @sleepers.peek() is some(next) { min(next.wakes_at, @next_boost) } else { @next_boost }
+}
+
+// Moves on from a burst whose run is over. Returns its wait, or none if the task has finished.
+fn Progress.next_burst(edit self, task: Task) -> Time? {
+  wait = task.bursts[@burst].wait
+  @burst += 1
+  if @burst == task.bursts.size {
+    @burst = 0
+    @passes_left -= 1
+    if @passes_left == 0 { return none }
+  }
+
+  @run_left = task.bursts[@burst].run
+  wait
+}

@@ -1,0 +1,86 @@
+import ./model
+import ./samples { SmallPolicy, SmallWorkload }
+import ./times { TooLong }
+
+fn events(tasks: Workload, policy: Policy) -> List<(Int, Event)> {
+  var seen = List<(Int, Event)>()
+  run(tasks, policy, (at, event) => seen.push((at, event)))
+  seen
+}
+
+// Joins the pieces of an unbroken run, and keeps only the last of several boosts in a row.
+fn joined(events: [(Int, Event)]) -> List<(Int, Event)> {
+  var kept = List<(Int, Event)>()
+  for (at, event) in events {
+    match (kept.last(), event) {
+      (some((began, :ran(task, level, time))), :ran(next_task, next_level, more))
+        if task == next_task and level == next_level and began + time == at =>
+          kept[kept.size - 1] = (began, :ran(task, level, time + more))
+      (some((_, :boosted)), :boosted) => kept[kept.size - 1] = (at, event)
+      else => kept.push((at, event))
+    }
+  }
+
+  kept
+}
+
+test "the simulation agrees with the plain version" (tasks: SmallWorkload, policy: SmallPolicy) {
+  expect joined(events(tasks.tasks(), policy.policy()))
+    == joined(model.events(tasks.tasks(), policy.policy()))
+}
+
+fn policy_of(take slices: List<Span>, boost_period: Span = 1000, switch_cost: Time = 0) -> Policy {
+  Policy { slices, settings: Settings { slices_per_allowance: 1, boost_period, switch_cost } }
+}
+
+// Lists who ran, as in "a@0 10", where task a ran on level 0 for 10us.
+fn runs(file: Str, policy: Policy) -> Text {
+  tasks = workload.parse(file)
+  events(tasks, policy)
+    .filter_map(((_, event)) => {
+      :ran(task, level, time) = event else return none
+      some("{tasks[task].name}@{level} {time}")
+    })
+    .join(", ")
+}
+
+test "heavy users take turns, and sink" {
+  expect runs("a: run 50us\nb: run 35us", policy_of([10, 20]))
+    == "a@0 10, b@0 10, a@1 20, b@1 20, a@1 20, b@1 5"
+}
+
+test "an allowance that's used in pieces runs out just the same" {
+  expect runs("a: run 4us, wait 1us, repeat 4", policy_of([10, 20]))
+    == "a@0 4, a@0 4, a@0 2, a@1 2, a@1 4"
+}
+
+test "a preempted task keeps its place and the rest of its turn" {
+  expect runs("a: run 30us\nb: run 30us\nc: start 25us, run 2us", policy_of([10, 20]))
+    == "a@0 10, b@0 10, a@1 5, c@0 2, a@1 15, b@1 20"
+}
+
+test "a boost lifts the running task, a queued one and a waiting one" {
+  expect runs("w: run 12us, wait 50us, run 1us\nq: run 15us\nr: run 15us", policy_of([10, 20], 34))
+    == "w@0 10, q@0 10, r@0 10, w@1 2, q@1 2, r@0 5, q@0 3, w@0 1"
+}
+
+test "tasks finish even if boosts come faster than a switch" {
+  expect runs("a: run 2us\nb: run 2us", policy_of([10], boost_period: 1, switch_cost: 5))
+    == "a@0 1, b@0 1, a@0 1, b@0 1"
+}
+
+test "a long wait is skipped, however many boosts it has" {
+  expect events(workload.parse("a: start 100y, run 1us"), policy_of([10], 1)).size == 5
+}
+
+test "a clock or an allowance that would pass the limit is refused" {
+  expect runs("a: run 1us, wait 30000y, repeat 3", policy_of([10])) fails TooLong {}
+  expect runs(
+    "a: run 1us\nb: run 1us",
+    policy_of([10], switch_cost: times.max_time),
+  ) fails TooLong {}
+
+  var policy = policy_of([times.max_time])
+  policy.settings.slices_per_allowance = each(2, Int.max_value())
+  expect runs("a: run 1us", policy) fails TooLong {}
+}

@@ -84,3 +84,68 @@ test "a clock or an allowance that would pass the limit is refused" {
   policy.settings.slices_per_allowance = each(2, Int.max_value())
   expect runs("a: run 1us", policy) fails TooLong {}
 }
+
+// The tests below check the rules themselves on the events, in case the plain version shares a
+// mistake with the real one.
+
+test "a task's level depends only on what it has used since the last boost" (
+  workload: SmallWorkload,
+  small: SmallPolicy,
+) {
+  tasks = workload.tasks()
+  policy = small.policy()
+  period = policy.settings.boost_period
+  var history = List<(TaskId, Int, Int)>()
+  for (at, event) in events(tasks, policy) {
+    :ran(task, level, time) = event else continue
+    expect at / period == (at + time - 1) / period
+    used = history.filter(ran => ran.0 == task and ran.1 / period == at / period).sum(ran => ran.2)
+    allowances = policy.slices.map(slice => slice * policy.settings.slices_per_allowance)
+    expect used >= allowances[..level].sum()
+    expect level == allowances.size - 1 or used + time <= allowances[..level + 1].sum()
+    history.push((task, at, time))
+  }
+}
+
+test "no task runs while a higher one is ready" (workload: SmallWorkload, small: SmallPolicy) {
+  var ready = Map<TaskId, Int>(), busy_until = 0
+  for (at, event) in events(workload.tasks(), small.policy()) {
+    expect at >= busy_until
+    match event {
+      :woke(task, level) | :dropped(task, level) => ready[task] = level
+      :yielded(task) | :finished(task) => expect ready.swap_remove(task) is not none
+      :boosted => for task in ready.keys() { ready[task] = 0 }
+      :ran(task, level, time) => {
+        expect ready.get(task) == level and ready.all((_, other) => other >= level)
+        busy_until = at + time
+      }
+      :switched(_) | :turn_ended(_) => {}
+    }
+  }
+
+  expect ready.is_empty()
+}
+
+test "every task gets exactly its time, and none starves" (
+  workload: SmallWorkload,
+  small: SmallPolicy,
+) {
+  tasks = workload.tasks()
+  policy = small.policy()
+
+  // After the next boost, each of the others can have one turn at the top before this task does.
+  longest_turn = policy.settings.switch_cost + policy.slices[0]
+  longest_delay = policy.settings.boost_period + tasks.size * longest_turn
+
+  var given = List.filled(tasks.size, 0), ready_since = List.filled(tasks.size, 0)
+  for (at, event) in events(tasks, policy) {
+    if event is :woke(task, _) { ready_since[task] = at }
+    if event is :ran(task, _, time) {
+      expect at - ready_since[task] <= longest_delay
+      given[task] += time
+      ready_since[task] = at + time
+    }
+  }
+
+  expect given == tasks.map(task => task.repeat * task.bursts.sum(burst => burst.run))
+}

@@ -1,0 +1,86 @@
+// Adds up a simulation's events into the figures that are printed, and scores them.
+import ./policy { Policy }
+import ./simulation
+import ./times { Time }
+import ./workload { Workload }
+
+// A slowdown in ten-thousandths, so 10,000 means that there was no delay. Scores are compared at
+// the precision at which they're printed.
+pub type Slowdown = i128
+
+pub const no_slowdown = 10_000
+
+// A response is the time from a wake-up until the task next runs.
+pub data TaskFigures {
+  computed: Int = 0,
+  active: Int = 0,  // The time for which it was running, or wanted to be.
+  responses: Int = 0,
+  total_response: Int = 0,
+  worst_response: Int = 0,
+  switches: Int = 0,
+  drops: Int = 0,
+  finished_at: Time = 0,
+}
+
+pub data Figures { tasks: List<TaskFigures>, computed_by_level: List<Int> }
+
+data LastWake { at: Time = 0, has_run: Bool = false }
+
+pub fn measure(workload: Workload, policy: Policy) -> Figures {
+  var tasks = List.filled(workload.size, TaskFigures {})
+  var wakes = List.filled(workload.size, LastWake {})
+  var computed_by_level = List.filled(policy.slices.size, 0)
+  simulation.run(workload, policy, (at, event) => match event {
+    :woke(task, _) => wakes[task] = LastWake { at }
+    :switched(task) => tasks[task].switches += 1
+    :ran(task, level, time) => {
+      if not wakes[task].has_run { tasks[task].add_response(at - wakes[task].at) }
+      wakes[task].has_run = true
+      tasks[task].computed += time
+      computed_by_level[level] += time
+    }
+    :dropped(task, _) => tasks[task].drops += 1
+    :yielded(task) => tasks[task].active += at - wakes[task].at
+    :finished(task) => {
+      tasks[task].active += at - wakes[task].at
+      tasks[task].finished_at = at
+    }
+    :turn_ended(_) | :boosted => {}
+  })
+
+  Figures { tasks, computed_by_level }
+}
+
+fn TaskFigures.add_response(edit self, response: Int) {
+  @responses += 1
+  @total_response += response
+  @worst_response = max(@worst_response, response)
+}
+
+pub fn TaskFigures.mean_response(self) -> Int { Int(rounded_ratio(@total_response, @responses)) }
+
+// How many times longer the task's bursts took than they would have with no switches or rivals.
+pub fn TaskFigures.slowdown(self) -> Slowdown {
+  rounded_ratio(i128(@active) * no_slowdown, @computed)
+}
+
+// The score is the mean slowdown, and lower is better. Each task counts once, however often it
+// wakes, so a cheater can't steer the tuner toward itself by yielding more.
+pub fn Figures.score(self) -> Slowdown {
+  rounded_ratio(@tasks.sum(task => task.slowdown()), @tasks.size)
+}
+
+pub fn Figures.switches(self) -> Int { @tasks.sum(task => task.switches) }
+
+pub fn Figures.computed(self) -> Int { @computed_by_level.sum() }
+
+pub fn Figures.elapsed(self) -> Time {
+  @tasks.map(task => task.finished_at).max() else panic("a workload has a task")
+}
+
+// Rounds to the nearest whole number, and a half upward.
+pub fn rounded_ratio(amount: i128, divisor: Int) -> i128 {
+  require amount >= 0, divisor > 0
+
+  (amount + divisor / 2) / divisor
+}

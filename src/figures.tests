@@ -1,0 +1,74 @@
+import ./policy { Settings }
+import ./samples { SmallPolicy, SmallWorkload }
+
+fn policy_with(switch_cost: Time) -> Policy {
+  Policy {
+    slices: [10, 20],
+    settings: Settings { slices_per_allowance: 1, boost_period: 1000, switch_cost },
+  }
+}
+
+// The timeline, where each | is a switch of 1us:
+//
+//     | a 1-11 | b 12-14 | a 15-17 | b 18-20 | a 21-26
+test "the figures of a run that was worked out by hand" {
+  figures = measure(
+    workload.parse("a: run 17us\nb: start 3us, run 2us, wait 3us, repeat 2"),
+    policy_with(1),
+  )
+  expect figures.tasks == [
+    TaskFigures {
+      computed: 17,
+      active: 26,
+      responses: 1,
+      total_response: 1,
+      worst_response: 1,
+      switches: 3,
+      drops: 1,
+      finished_at: 26,
+    },
+    TaskFigures {
+      computed: 4,
+      active: 14,
+      responses: 2,
+      total_response: 10,
+      worst_response: 9,
+      switches: 2,
+      drops: 0,
+      finished_at: 20,
+    },
+  ]
+
+  expect figures.computed_by_level == [14, 7] and figures.computed() == 21
+  expect figures.switches() == 5 and figures.elapsed() == 26
+  expect figures.tasks[1].mean_response() == 5
+  expect figures.tasks.map(task => task.slowdown()) == [15_294, 35_000]
+  expect figures.score() == 25_147
+}
+
+test "a task that's alone, with free switches, isn't slowed" {
+  expect measure(workload.parse("a: run 70us, wait 1s, repeat 9"), policy_with(0)).score()
+    == no_slowdown
+}
+
+test "the greatest slowdown still fits" {
+  figures = measure(workload.parse("a: run 1us"), policy_with(times.max_time - 1))
+  expect figures.score() == i128(times.max_time) * no_slowdown
+}
+
+test "each task's life is all accounted for" (small_workload: SmallWorkload, small: SmallPolicy) {
+  tasks = small_workload.tasks()
+  figures = measure(tasks, small.policy())
+  for id, task in tasks {
+    found = figures.tasks[id]
+    waited =
+      task.repeat * task.bursts.sum(burst => burst.wait) - task.bursts[task.bursts.size - 1].wait
+    expect found.finished_at == task.start + found.active + waited
+    expect found.responses == task.repeat * task.bursts.size
+    expect found.computed + found.total_response <= found.active
+  }
+
+  expect figures.computed() + figures.switches() * small.switch_cost <= figures.elapsed()
+}
+
+expect [14, 15, 16].map(amount => rounded_ratio(amount, 10)) == [1, 2, 2]

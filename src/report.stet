@@ -1,0 +1,106 @@
+// Lays out a run's figures for a person to read.
+import unicode
+import ./figures { Figures, Slowdown, no_slowdown, rounded_ratio }
+import ./policy { Policy }
+import ./times
+import ./workload { Workload }
+
+// Runs the workload, and describes what happened.
+pub fn of_run(tasks: Workload, policy: Policy) -> Text {
+  found = figures.measure(tasks, policy)
+  [summary(policy, found), level_table(policy, found), task_table(tasks, found)].join("\n")
+}
+
+// Returns the options with which `run` uses exactly this policy.
+fn options_text(policy: Policy) -> Text {
+  settings = policy.settings
+  "--slices {slices_text(policy.slices)} --allowance {settings.slices_per_allowance} "
+    + "--boost {times.format(settings.boost_period)} "
+    + "--switch-cost {times.format(settings.switch_cost)}"
+}
+
+pub fn slices_text(slices: [times.Span]) -> Text {
+  slices.map(slice => times.format(slice)).join(",")
+}
+
+fn summary(policy: Policy, found: Figures) -> Text {
+  elapsed = found.elapsed()
+  computed = found.computed()
+  switching = found.switches() * policy.settings.switch_cost
+  switches = found.switches().with_noun("switch", "switches")
+  unicode.format_table(
+    [
+      ["Policy", options_text(policy)],
+      ["Score", "{slowdown_text(found.score())} (the tasks' mean slowdown, where 1 is ideal)"],
+      ["Elapsed", times.format(elapsed)],
+      ["Computing", with_share(computed, elapsed)],
+      ["Switching", "{with_share(switching, elapsed)} in {switches}"],
+      ["Idle", with_share(elapsed - computed - switching, elapsed)],
+    ],
+    [],
+  )
+}
+
+fn level_table(policy: Policy, found: Figures) -> Text {
+  var rows: List<List<Text>> = [["Level", "Slice", "Allowance", "Computed", "Share"]]
+  for level, limits in policy.levels() {
+    computed = found.computed_by_level[level]
+    rows.push([
+      "{level}",
+      times.format(limits.slice),
+      times.format(limits.allowance),
+      times.format(computed),
+      percent(computed, found.computed()),
+    ])
+  }
+
+  numeric_table(rows)
+}
+
+fn task_table(tasks: Workload, found: Figures) -> Text {
+  var rows: List<List<Text>> = [
+    [
+      "Task", "Computed", "Finished", "Mean response", "Worst response", "Slowdown", "Switches",
+      "Drops",
+    ],
+  ]
+  for id, task in found.tasks {
+    rows.push([
+      tasks[id].name,
+      times.format(task.computed),
+      times.format(task.finished_at),
+      times.format(task.mean_response()),
+      times.format(task.worst_response),
+      slowdown_text(task.slowdown()),
+      "{task.switches}",
+      "{task.drops}",
+    ])
+  }
+
+  numeric_table(rows)
+}
+
+// The first column is aligned left, and the others right.
+fn numeric_table(rows: [List<Text>]) -> Text {
+  unicode.format_table(rows, List.filled_by(rows[0].size, column => if column == 0 {
+    unicode.Align.left
+  } else {
+    unicode.Align.right
+  }))
+}
+
+fn slowdown_text(slowdown: Slowdown) -> Text {
+  "{slowdown / no_slowdown}.{Int(slowdown % no_slowdown).zero_pad(4)}"
+}
+
+fn with_share(part: times.Time, whole: times.Span) -> Text {
+  "{times.format(part)} ({percent(part, whole)})"
+}
+
+fn percent(part: times.Time, whole: times.Span) -> Text {
+  hundredths = Int(rounded_ratio(i128(part) * 10_000, whole))
+  "{hundredths / 100}.{(hundredths % 100).zero_pad(2)}%"
+}
+
+expect slowdown_text(10_050) == "1.0050"
+expect percent(2, 3) == "66.67%" and percent(1, 10_000) == "0.01%" and percent(7, 7) == "100.00%"

@@ -64,7 +64,8 @@ test "each task's life is all accounted for" (small_workload: SmallWorkload, sma
     waited =
       task.repeat * task.bursts.sum(burst => burst.wait) - task.bursts[task.bursts.size - 1].wait
     expect found.finished_at == task.start + found.active + waited
-    expect found.responses == task.repeat * task.bursts.size
+    dodges = found.responses - task.repeat * task.bursts.size
+    expect if task.dodge is none { dodges == 0 } else { dodges >= 0 }
     expect found.computed + found.total_response <= found.active
   }
 

@@ -7,6 +7,7 @@ import ./workload { Burst, Task }
 
 data PlainTask {
   bursts: List<Burst>,
+  dodge: Int?,
   wakes_at: Int?,
   level: Int = 0,
   used: Int = 0,
@@ -27,6 +28,7 @@ pub fn events(tasks: [Task], policy: Policy) -> List<(Int, Event)> {
     policy,
     tasks: tasks.map(task => PlainTask {
       bursts: List.filled(task.repeat, task.bursts).flat_map(pass => pass),
+      dodge: task.dodge,
       wakes_at: task.start,
     }),
     queues: List.filled(policy.slices.size, List<TaskId>()),
@@ -90,7 +92,8 @@ fn Model.tick(edit self, now: Int, id: TaskId) {
   task.turn += 1
   task.done += 1
 
-  is_turn_over = task.turn == slice or task.used == allowance
+  turn_left = min(slice - task.turn, allowance - task.used)
+  is_turn_over = turn_left == 0
   drops = task.used == allowance and task.level + 1 < @policy.slices.size
   if task.used == allowance { task.used = 0 }
   if drops { task.level += 1 }
@@ -99,6 +102,7 @@ fn Model.tick(edit self, now: Int, id: TaskId) {
   }
 
   var wait: Int? = none
+  if task.dodge == turn_left { wait = 0 }
   if task.done == task.bursts[0].run {
     wait = task.bursts.remove(0).wait
     task.done = 0

@@ -10,7 +10,15 @@ type Period = Int where 1 <= it <= 90
 type SwitchCost = Int where 0 <= it <= 3
 
 pub data SmallBurst { run: Short, is_heavy: Bool, wait: Short }
-pub data SmallTask { start: Short, first: SmallBurst, second: SmallBurst?, repeat: Few }
+
+pub data SmallTask {
+  start: Short,
+  first: SmallBurst,
+  second: SmallBurst?,
+  repeat: Few,
+  dodge: Few?,
+}
+
 pub data SmallWorkload { first: SmallTask, others: [SmallTask?; 5] }
 
 pub data SmallPolicy {
@@ -28,7 +36,7 @@ fn SmallBurst.burst(self) -> Burst {
 fn SmallTask.task(self, name: Str) -> Task {
   var bursts: List<Burst> = [@first.burst()]
   if @second is some(second) { bursts.push(second.burst()) }
-  Task { name, bursts, start: @start, repeat: @repeat }
+  Task { name, bursts, start: @start, repeat: @repeat, dodge: @dodge }
 }
 
 pub fn SmallWorkload.tasks(self) -> Workload {

@@ -117,7 +117,9 @@ fn Machine.switch_to<E>(edit self, task: TaskId, observe: fn(Time, Event) fails 
 // Runs the task that was picked until it stops, or until something happens that may preempt it.
 fn Machine.run_task<E>(edit self, task: TaskId, observe: fn(Time, Event) fails E) {
   var account = @ledger.get(task)
-  time = min(min(@progress[task].run_left, account.turn_left(@levels)), @next_interrupt() - @now)
+  turn_left = account.turn_left(@levels)
+  until_dodge = time_until_dodge(@tasks[task], turn_left)
+  time = min(min(@progress[task].run_left, until_dodge else turn_left), @next_interrupt() - @now)
   observe(@now, :ran(task, account.level, time))
   @now = times.add(@now, time)
   @progress[task].run_left -= time
@@ -129,10 +131,12 @@ fn Machine.run_task<E>(edit self, task: TaskId, observe: fn(Time, Event) fails E
     :dropped => observe(@now, :dropped(task, account.level))
   }
 
-  if @progress[task].run_left == 0 {
+  is_burst_over = @progress[task].run_left == 0
+  if is_burst_over or until_dodge == time {
     account.give_up_turn()
     @queues.remove_picked()
-    if @progress[task].next_burst(@tasks[task]) is some(wait) {
+    next_wait: Time? = if is_burst_over { @progress[task].next_burst(@tasks[task]) } else { 0 }
+    if next_wait is some(wait) {
       @sleepers.push(Sleeper { wakes_at: times.add(@now, wait), task }, wakes_first)
       observe(@now, :yielded(task))
     } else {
@@ -145,6 +149,9 @@ fn Machine.run_task<E>(edit self, task: TaskId, observe: fn(Time, Event) fails E
 
   @ledger.set(task, account)
 }
+
+// Returns none for an honest task, and for a turn that's too short to dodge the end of.
+fn time_until_dodge(task: Task, turn_left: Span) -> Span? { Span.of(turn_left - try task.dodge) }
 
 fn Machine.next_interrupt(self) -> Int {
   if @sleepers.peek() is some(next) { min(next.wakes_at, @next_boost) } else { @next_boost }

@@ -54,6 +54,13 @@ test "an allowance that's used in pieces runs out just the same" {
     == "a@0 4, a@0 4, a@0 2, a@1 2, a@1 4"
 }
 
+test "a cheater dodges the end of each turn, and drops when an honest task would" {
+  var policy = policy_of([10, 20])
+  policy.settings.slices_per_allowance = 2
+  expect runs("a: run 45us, dodge 1us", policy) == "a@0 9, a@0 9, a@0 1, a@0 1, a@1 19, a@1 6"
+  expect runs("a: run 45us", policy) == "a@0 10, a@0 10, a@1 20, a@1 5"
+}
+
 test "a preempted task keeps its place and the rest of its turn" {
   expect runs("a: run 30us\nb: run 30us\nc: start 25us, run 2us", policy_of([10, 20]))
     == "a@0 10, b@0 10, a@1 5, c@0 2, a@1 15, b@1 20"

@@ -9,8 +9,13 @@ pub type Count = Int where it >= 1
 pub data Burst { run: Span, wait: Time = 0 }
 
 // A task goes through its bursts `repeat` times, and finishes at the end of its last run.
-pub data Task { name: Text, bursts: List<Burst>, start: Time = 0, repeat: Count = 1 }
-  where bursts.size > 0
+pub data Task {
+  name: Text,
+  bursts: List<Burst>,
+  start: Time = 0,
+  repeat: Count = 1,
+  dodge: Span? = none,  // A cheater yields, with no wait, when this much of a turn is left.
+} where bursts.size > 0
 
 pub type Workload = List<Task> where it.size > 0
 
@@ -19,7 +24,7 @@ pub table Problem | message: Str {
   no_colon        | "expected a name and a colon, as in `editor: run 2ms, wait 60ms`"
   bad_name        | "a name is made of ASCII letters, digits, `_`, `-` and `.`"
   repeated_name   | "an earlier task has this name"
-  bad_clause      | "expected `run`, `wait`, `start` or `repeat`, and one value, between commas"
+  bad_clause      | "expected `run`, `wait`, `start`, `repeat` or `dodge` and a value, between commas"
   bad_time        | "expected a time, such as 250us, 1.5ms or 2s"
   zero_time       | "the time has to be at least 1us"
   bad_count       | "`repeat` takes a whole number, from 1 up"
@@ -56,7 +61,8 @@ fn parse_task(line: [u8]) -> Task {
   name = label.trim()
   if name.is_empty() or name.skip(0, name_characters) < name.size { fail Problem.bad_name }
 
-  var bursts = List<Burst>(), start: Time? = none, repeat: Count? = none, follows_run = false
+  var bursts = List<Burst>(), follows_run = false
+  var start: Time? = none, repeat: Count? = none, dodge: Span? = none
   for clause in clauses.split(',') {
     [keyword, value] = clause.words().list() else fail Problem.bad_clause
     match keyword {
@@ -65,6 +71,7 @@ fn parse_task(line: [u8]) -> Task {
       "wait" => fail Problem.stray_wait
       "start" => set_once(edit start, parse_time(value))
       "repeat" => set_once(edit repeat, parse_count(value))
+      "dodge" => set_once(edit dodge, parse_span(value))
       else => fail Problem.bad_clause
     }
 
@@ -72,7 +79,7 @@ fn parse_task(line: [u8]) -> Task {
   }
 
   if bursts.is_empty() { fail Problem.no_run }
-  Task { name, bursts, start: start else 0, repeat: repeat else 1 }
+  Task { name, bursts, start: start else 0, repeat: repeat else 1, dodge }
 }
 
 fn set_once<T>(edit setting: T?, take value: T) {

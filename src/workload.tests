@@ -16,6 +16,8 @@ test "comments, blank lines, CR LF and a byte-order mark are skipped" {
   ]
 }
 
+test "a cheater says how early it yields" { expect parse("a: run 1s, dodge 20us")[0].dodge == 20 }
+
 test "a workload needs a task" {
   expect parse(each("", "\n", "# a: run 1ms")) fails NoTasks {}
 }
@@ -38,6 +40,7 @@ test "a mistake is reported with its line" {
     ("b: wait 1ms, run 1ms", Problem.stray_wait),
     ("b: run 1ms, wait 1ms, wait 1ms", Problem.stray_wait),
     ("b: start 1s", Problem.no_run),
+    ("b: run 1ms, dodge 0us", Problem.zero_time),
   )
 
   expect parse("a: run 1ms\n\n{line}\n") fails BadLine { number: 3, problem }

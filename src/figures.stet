@@ -40,7 +40,7 @@ pub fn measure(workload: Workload, policy: Policy) -> Figures {
       computed_by_level[level] += time
     }
     :dropped(task, _) => tasks[task].drops += 1
-    :yielded(task) => tasks[task].active += at - wakes[task].at
+    :yielded(task, _) => tasks[task].active += at - wakes[task].at
     :finished(task) => {
       tasks[task].active += at - wakes[task].at
       tasks[task].finished_at = at

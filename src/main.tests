@@ -26,11 +26,37 @@ test "run prints the figures of a file, or of standard input" with scenarios {
     a         17us      26us            1us             1us    1.5294         3      1
     b          4us      20us            5us             9us    3.5000         2      0
 
+    No signs of cheating: no task yielded late.
+
     """
 
   with_tool(() => {
     expect run_command("run pair {pair_options}") == CommandResult { stdout }
     expect run_command("run - {pair_options}", input: pair) == CommandResult { stdout }
+  })
+}
+
+test "run exposes cheaters" with scenarios {
+  input = """
+    dodger: run 990us, dodge 1us
+    fitted: start 1s, run 99us, wait 1us, repeat 7
+    typist: start 2s, run 99us, wait 1s, repeat 7
+    hog: start 9s, run 1ms
+    """
+
+  signs = """
+    Signs of cheating  Yields  Late  Dodges  Verdict
+    dodger                  9     9       9  SUSPECT on level 0
+    fitted                  6     6       6  SUSPECT on level 0
+    typist                  6     6       0  not suspected
+    A late yield is in a turn's last tenth. It's a dodge if the task then waits less than it ran.
+
+    """
+
+  with_tool(() => {
+    expect run_command("run - --slices 100us --allowance 50", input: input).stdout.ends_with(signs)
+    expect run_command("run - --slices 1ms,2ms --boost 20ms", input: "a: run 1s, dodge 1us").stdout
+      .contains("SUSPECT on levels 0, 1\n")
   })
 }
 

@@ -2,7 +2,7 @@
 // and visits every task at a boost. It shares only types with the real one.
 import ./policy { Policy }
 import ./queues { TaskId }
-import ./simulation { Event }
+import ./simulation { Event, Yield }
 import ./workload { Burst, Task }
 
 data PlainTask {
@@ -112,7 +112,8 @@ fn Model.tick(edit self, now: Int, id: TaskId) {
     @events.push((now + 1, :finished(id)))
   } else if wait is some(time) {
     task.wakes_at = now + 1 + time
-    @events.push((now + 1, :yielded(id)))
+    details = Yield { level: @tasks[id].level, ran: task.turn, turn_left, wait: time }
+    @events.push((now + 1, :yielded(id, details)))
   }
 
   if is_turn_over or wait is not none { task.turn = 0 }

@@ -1,5 +1,6 @@
 // Lays out a run's figures for a person to read.
 import unicode
+import ./cheating { Signs }
 import ./figures { Figures, Slowdown, no_slowdown, rounded_ratio }
 import ./policy { Policy }
 import ./times
@@ -8,7 +9,12 @@ import ./workload { Workload }
 // Runs the workload, and describes what happened.
 pub fn of_run(tasks: Workload, policy: Policy) -> Text {
   found = figures.measure(tasks, policy)
-  [summary(policy, found), level_table(policy, found), task_table(tasks, found)].join("\n")
+  [
+    summary(policy, found),
+    level_table(policy, found),
+    task_table(tasks, found),
+    cheating_table(tasks, cheating.watch(tasks, policy)),
+  ].join("\n")
 }
 
 // Returns the options with which `run` uses exactly this policy.
@@ -78,6 +84,28 @@ fn task_table(tasks: Workload, found: Figures) -> Text {
   }
 
   numeric_table(rows)
+}
+
+// Lists only the tasks that have yielded late.
+fn cheating_table(tasks: Workload, all_signs: [Signs]) -> Text {
+  var rows: List<List<Text>> = [["Signs of cheating", "Yields", "Late", "Dodges", "Verdict"]]
+  for id, signs in all_signs {
+    total = signs.total()
+    if total.late == 0 { continue }
+    rows.push([tasks[id].name, "{total.yields}", "{total.late}", "{total.dodges}", verdict(signs)])
+  }
+
+  if rows.size == 1 { return "No signs of cheating: no task yielded late.\n" }
+  unicode.format_table(rows, [:left, :right, :right, :right, :left])
+    + "A late yield is in a turn's last tenth. It's a dodge if the task then waits less than it ran.\n"
+}
+
+fn verdict(signs: Signs) -> Text {
+  match signs.suspect_levels() {
+    [] => "not suspected"
+    [level] => "SUSPECT on level {level}"
+    levels => "SUSPECT on levels {levels.map(level => "{level}").join(", ")}"
+  }
 }
 
 // The first column is aligned left, and the others right.

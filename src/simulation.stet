@@ -2,7 +2,7 @@
 //
 // The clock jumps from one event to the next. Things that happen at the same moment are taken in
 // this order: the running task's stop, then a boost, then wake-ups in the workload's order.
-import ./accounts { Ledger, Limits }
+import ./accounts { Account, Ledger, Limits }
 import ./policy { Policy, Settings }
 import ./queues { Level, Queues, TaskId }
 import ./times { Span, Time }
@@ -15,9 +15,12 @@ pub type Event =
   | ran(TaskId, Level, Span)
   | turn_ended(TaskId)
   | dropped(TaskId, Level)  // This ends its turn too. It holds the new level.
-  | yielded(TaskId)
+  | yielded(TaskId, Yield)
   | finished(TaskId)
   | boosted  // Several boosts with nothing between them may be reported as one, the last.
+
+// The turn that a task gave up: its level, how long it had run and how much it had left.
+pub data Yield { level: Level, ran: Span, turn_left: Time, wait: Time }
 
 // How far a task has got through its bursts. `passes_left` includes the current one.
 data Progress { burst: Size, run_left: Time, passes_left: Int }
@@ -117,10 +120,11 @@ fn Machine.switch_to<E>(edit self, task: TaskId, observe: fn(Time, Event) fails 
 // Runs the task that was picked until it stops, or until something happens that may preempt it.
 fn Machine.run_task<E>(edit self, task: TaskId, observe: fn(Time, Event) fails E) {
   var account = @ledger.get(task)
+  Account { level, turn_used, .. } = account
   turn_left = account.turn_left(@levels)
   until_dodge = time_until_dodge(@tasks[task], turn_left)
   time = min(min(@progress[task].run_left, until_dodge else turn_left), @next_interrupt() - @now)
-  observe(@now, :ran(task, account.level, time))
+  observe(@now, :ran(task, level, time))
   @now = times.add(@now, time)
   @progress[task].run_left -= time
 
@@ -138,7 +142,8 @@ fn Machine.run_task<E>(edit self, task: TaskId, observe: fn(Time, Event) fails E
     next_wait: Time? = if is_burst_over { @progress[task].next_burst(@tasks[task]) } else { 0 }
     if next_wait is some(wait) {
       @sleepers.push(Sleeper { wakes_at: times.add(@now, wait), task }, wakes_first)
-      observe(@now, :yielded(task))
+      details = Yield { level, ran: turn_used + time, turn_left: turn_left - time, wait }
+      observe(@now, :yielded(task, details))
     } else {
       observe(@now, :finished(task))
     }

@@ -120,7 +120,7 @@ test "no task runs while a higher one is ready" (workload: SmallWorkload, small:
     expect at >= busy_until
     match event {
       :woke(task, level) | :dropped(task, level) => ready[task] = level
-      :yielded(task) | :finished(task) => expect ready.swap_remove(task) is not none
+      :yielded(task, _) | :finished(task) => expect ready.swap_remove(task) is not none
       :boosted => for task in ready.keys() { ready[task] = 0 }
       :ran(task, level, time) => {
         expect ready.get(task) == level and ready.all((_, other) => other >= level)

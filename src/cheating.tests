@@ -1,0 +1,70 @@
+import random
+import ./policy { Settings }
+import ./samples { SmallPolicy, SmallWorkload }
+
+const textbook = Policy {
+  slices: [10_000, 20_000, 40_000],
+  settings: Settings { slices_per_allowance: 2, boost_period: 1_000_000, switch_cost: 10 },
+}
+
+// The task shares the processor with an honest, heavy one.
+fn signs_of(clauses: Str) -> Signs {
+  watch(workload.parse("a: {clauses}\nrival: run 5s"), textbook)[0]
+}
+
+test "a task that dodges every turn is suspected on every level" {
+  expect signs_of("run 5s, dodge 20us").suspect_levels() == [0, 1, 2]
+}
+
+test "bursts that are cut to fit the top slice are suspected there" {
+  expect signs_of("run 9.9ms, wait 100us, repeat 500").suspect_levels() == [0]
+}
+
+test "an interactive task isn't suspected, though its bursts just fit" {
+  expect signs_of("run 9.9ms, wait 1s, repeat 21").total()
+    == Tally { yields: 20, late: 20, dodges: 0 }
+}
+
+test "a heavy task that yields at odd moments isn't suspected" {
+  var rng = random.new(each(0..20))
+  bursts = List.filled_by(300, _ => "run {1 + rng.below(30_000)}us, wait 100us")
+  signs = signs_of(bursts.join(", "))
+  expect signs.total().dodges > 0 and signs.suspect_levels().is_empty()
+}
+
+test "a task that uses its whole turns shows no signs" {
+  expect signs_of("run 5s").total() == Tally {}
+  expect signs_of("run 10ms, repeat 3").total() == Tally { yields: 2 }
+}
+
+test "the same behavior gives the same signs, however it's written" {
+  policy = Policy {
+    ..textbook,
+    slices: [100],
+    settings: Settings { ..textbook.settings, slices_per_allowance: 50 },
+  }
+
+  signs = watch(workload.parse("a: run 990us, dodge 1us\nb: run 99us, repeat 10"), policy)
+  expect signs[0] == signs[1] and signs[0].suspect_levels() == [0]
+}
+
+test "the edges of each sign" {
+  expect is_dodge(Yield { level: 0, ran: 90, turn_left: 10, wait: 89 })
+  expect not is_dodge(Yield { level: 0, ran: 90, turn_left: 10, wait: 90 })
+  expect not is_late(Yield { level: 0, ran: 89, turn_left: 10, wait: 0 })
+  expect is_suspect(Tally { yields: 10, late: 5, dodges: 5 })
+  expect not is_suspect(Tally { yields: 11, late: 11, dodges: 5 })
+  expect not is_suspect(Tally { yields: 4, late: 4, dodges: 4 })
+}
+
+test "a task that waits as long as it runs never dodges" (
+  small: SmallWorkload,
+  policy: SmallPolicy,
+) {
+  tasks = small.tasks()
+  for id, signs in watch(tasks, policy.policy()) {
+    if tasks[id].dodge is none and tasks[id].bursts.all(burst => burst.wait >= burst.run) {
+      expect signs.total().dodges == 0
+    }
+  }
+}

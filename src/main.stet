@@ -8,6 +8,8 @@ import system
 import ./options { Options }
 import ./policy { Policy }
 import ./report
+import ./simulation
+import ./timeline
 import ./times { TooLong }
 import ./workload { BadLine, NoTasks, Workload }
 
@@ -18,11 +20,23 @@ fn load(file: cli.FileOrDash) -> Workload {
   workload.parse(contents)
 }
 
+fn print_timeline(tasks: Workload, policy: Policy) {
+  io.with_stdout(add => {
+    simulation.run(tasks, policy, (at, event) => add(timeline.line(tasks, at, event)))
+    add("\n")
+  })
+}
+
 fn execute(given: Options) {
   match given.command {
     :run(file, run) => {
       policy = Policy { slices: run.slices.slices, settings: given.settings() }
-      io.write_stdout(report.of_run(load(file), policy))
+      tasks = load(file)
+
+      // This comes first, so that a run that fails prints nothing.
+      text = report.of_run(tasks, policy)
+      if run.trace { print_timeline(tasks, policy) }
+      io.write_stdout(text)
     }
   }
 }

@@ -36,6 +36,32 @@ test "run prints the figures of a file, or of standard input" with scenarios {
   })
 }
 
+test "a trace comes before the same figures" with scenarios {
+  arguments = "run - --slices 10us,20us --boost 30us --switch-cost 1us"
+  input = "a: run 19us, wait 2us, run 12us"
+  lines = [
+    (0, "a is ready on level 0"),
+    (0, "switch to a"),
+    (1, "a runs for 10us on level 0"),
+    (11, "a ends its turn"),
+    (11, "a runs for 9us on level 0"),
+    (20, "a yields with 1us of its turn left"),
+    (22, "a is ready on level 0"),
+    (22, "a runs for 1us on level 0"),
+    (23, "a drops to level 1"),
+    (23, "a runs for 7us on level 1"),
+    (30, "boost"),
+    (30, "a runs for 4us on level 0"),
+    (34, "a finishes"),
+  ].map(((at, text)) => "{"{at}us".pad_start(12)}  {text}\n")
+
+  with_tool(() => {
+    plain = run_command(arguments, input: input).stdout
+    expect run_command("{arguments} --trace", input: input)
+      == CommandResult { stdout: "{lines.join("")}\n{plain}" }
+  })
+}
+
 test "run exposes cheaters" with scenarios {
   input = """
     dodger: run 990us, dodge 1us

@@ -22,6 +22,7 @@ pub type Command =
 
 pub data Run {
   slices: SliceList,  // each level's slice, from the top down, as in 2ms,8ms,32ms
+  trace: Bool,        // print each event before the figures
 }
 
 pub Options is cli.Cli { command as "COMMAND" }

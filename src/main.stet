@@ -11,6 +11,7 @@ import ./report
 import ./simulation
 import ./timeline
 import ./times { TooLong }
+import ./tuner
 import ./workload { BadLine, NoTasks, Workload }
 
 data Unreadable { reason: io.Error }
@@ -37,6 +38,11 @@ fn execute(given: Options) {
       text = report.of_run(tasks, policy)
       if run.trace { print_timeline(tasks, policy) }
       io.write_stdout(text)
+    }
+    :tune(file, tune) => {
+      tasks = load(file)
+      tuning = tuner.tune(tasks, given.settings(), tune.search())
+      io.write_stdout(report.of_tuning(tasks, given.settings(), tuning, tune.top))
     }
   }
 }

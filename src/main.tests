@@ -1,5 +1,7 @@
 // These tests run the real main on a simulated machine.
 import server/scenarios { CommandResult, run_command }
+import ./samples { SmallPolicy, SmallWorkload }
+import ./workload { Task }
 
 // figures.tests works this one out by hand.
 const pair = "a: run 17us\nb: start 3us, run 2us, wait 3us, repeat 2\n"
@@ -111,6 +113,9 @@ test "a missing file exits with 2" with scenarios {
 
 test "a wrong option exits with 2, and is named" with scenarios {
   (arguments, name) = each(
+    ("tune pair --levels 65", "--levels"),
+    ("tune pair --tries 0", "--tries"),
+    ("tune pair --shortest 2ms --longest 1ms", "--shortest"),
     ("run pair", "--slices"),
     ("run pair --slices 1ms,0ms", "--slices"),
     ("run pair --slices 1ms,", "--slices"),
@@ -130,5 +135,60 @@ test "a task can sink through all 64 levels" with scenarios {
   with_tool(() => {
     result = run_command("run - --slices 1us{",1us".repeat(63)}", input: "a: run 200us")
     expect result.stdout.contains("\n63       1us        2us      74us  37.00%\n")
+  })
+}
+
+test "tune lists the best tables and the textbook one, and then the best one's figures"
+    with scenarios {
+  settings = "--allowance 1 --boost 1ms --switch-cost 1us"
+  ranking = """
+    Tried 3 tables, and recommend 9us,9us.
+
+    Rank   Score  Slices
+       1  2.3897  9us,9us
+       3  2.5147  10us,10us (the textbook table)
+
+    To get these figures again, give `mlfq run` this workload and the policy's options.
+
+
+    """
+
+  with_tool(() => {
+    figures = run_command("run pair --slices 9us,9us {settings}").stdout
+    expect run_command("tune pair --levels 2 --shortest 9us --longest 10us --top 1 {settings}")
+      == CommandResult { stdout: ranking + figures }
+  })
+}
+
+fn task_line(task: Task) -> Text {
+  bursts = task.bursts.map(burst => "run {burst.run}us, wait {burst.wait}us").join(", ")
+  dodge = if task.dodge is some(margin) { ", dodge {margin}us" } else { "" }
+  "{task.name}: start {task.start}us, {bursts}, repeat {task.repeat}{dodge}\n"
+}
+
+// Returns the rest of the first line that begins with the label.
+fn after_label(output: Str, label: Str) -> Str {
+  for line in output.lines() {
+    if line.strip_prefix(label) is some(rest) { return rest.trim() }
+  }
+
+  panic("no line has that label")
+}
+
+test "rerunning the recommended table gives exactly the printed figures" (
+  tasks: SmallWorkload,
+  small: SmallPolicy,
+) with scenarios {
+  input = tasks.tasks().map(task => task_line(task)).join("")
+  search = "--levels {small.policy().slices.size} --shortest 1us --longest 50us --tries 20"
+  settings = "--allowance {small.slices_per_allowance} --boost {small.boost_period}us --switch-cost {small.switch_cost}us"
+  with_tool(() => {
+    tuned = run_command("tune - {search} {settings}", input: input).stdout
+    rerun = run_command("run - {after_label(tuned, "Policy")}", input: input)
+    expect rerun.exit_code == 0 and tuned.ends_with("options.\n\n{rerun.stdout}")
+
+    [score, slices, ..] = after_label(tuned, "   1 ").words().list() else panic("no first rank")
+    expect after_label(rerun.stdout, "Score").starts_with("{score} ")
+    expect after_label(rerun.stdout, "Policy") == "--slices {slices} {settings}"
   })
 }

@@ -3,6 +3,7 @@ import cli
 import ./policy { Settings, Slices }
 import ./report
 import ./times { Span }
+import ./tuner { LevelCount, Search }
 
 type AtLeastOne = Int where it >= 1
 type Length = Duration where it >= 1us, "has to be at least 1us"
@@ -18,21 +19,40 @@ pub data Options {
 }
 
 pub type Command =
-  | run(workload: cli.FileOrDash, Run)  // run one table of slices, and print its figures
+  | run(workload: cli.FileOrDash, Run)    // run one table of slices, and print its figures
+  | tune(workload: cli.FileOrDash, Tune)  // try many tables, and print the best one found
 
 pub data Run {
   slices: SliceList,  // each level's slice, from the top down, as in 2ms,8ms,32ms
   trace: Bool,        // print each event before the figures
 }
 
+pub data Tune {
+  levels: LevelCount = 4,    // how many queues there are
+  shortest: Length = 100us,  // the shortest slice to try
+  longest: Length = 200ms,   // the longest slice to try
+  tries: AtLeastOne = 1000,  // how many tables to try
+  top: AtLeastOne = 5,       // how many of the best tables to list
+} where shortest <= longest, "--shortest is above --longest"
+
 pub Options is cli.Cli { command as "COMMAND" }
 pub Run is cli.Cli { slices as "--slices TIMES" }
+pub Tune is cli.Cli
 
 pub fn Options.settings(self) -> Settings {
   Settings {
     slices_per_allowance: @allowance,
     boost_period: @boost.micros(),
     switch_cost: @switch_cost.micros(),
+  }
+}
+
+pub fn Tune.search(self) -> Search {
+  Search {
+    levels: @levels,
+    shortest: @shortest.micros(),
+    longest: @longest.micros(),
+    tries: @tries,
   }
 }
 

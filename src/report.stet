@@ -2,9 +2,10 @@
 import unicode
 import ./cheating { Signs }
 import ./figures { Figures, Slowdown, no_slowdown, rounded_ratio }
-import ./policy { Policy }
+import ./policy { Policy, Settings }
 import ./times
-import ./workload { Workload }
+import ./tuner { Tuning }
+import ./workload { Count, Workload }
 
 // Runs the workload, and describes what happened.
 pub fn of_run(tasks: Workload, policy: Policy) -> Text {
@@ -14,6 +15,25 @@ pub fn of_run(tasks: Workload, policy: Policy) -> Text {
     level_table(policy, found),
     task_table(tasks, found),
     cheating_table(tasks, cheating.watch(tasks, policy)),
+  ].join("\n")
+}
+
+// Lists the best tables, and ends with just what `run` prints for the best of all.
+pub fn of_tuning(tasks: Workload, settings: Settings, tuning: Tuning, top: Count) -> Text {
+  Tuning { textbook, ranking } = tuning
+  var rows: List<List<Text>> = [["Rank", "Score", "Slices"]]
+  for at, trial in ranking {
+    if at >= top and trial != textbook { continue }
+    note = if trial == textbook { " (the textbook table)" } else { "" }
+    rows.push(["{at + 1}", slowdown_text(trial.score), slices_text(trial.slices) + note])
+  }
+
+  best = ranking[0].slices
+  [
+    "Tried {ranking.size.with_noun("table", "tables")}, and recommend {slices_text(best)}.\n",
+    unicode.format_table(rows, [:right, :right, :left]),
+    "To get these figures again, give `mlfq run` this workload and the policy's options.\n",
+    of_run(tasks, Policy { slices: best, settings }),
   ].join("\n")
 }
 

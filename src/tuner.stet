@@ -1,0 +1,120 @@
+// Searches for the table of slices with the best score.
+//
+// It starts with a textbook table and a coarse grid. Then it keeps taking the best table whose
+// neighbors haven't been tried, and trying those. Nothing is random, and each batch is chosen
+// before it's shared among the cores, so the same search always gives the same answer.
+import parallel
+import ./figures { Slowdown }
+import ./ladder { rungs_per_doubling }
+import ./policy { Policy, Settings, Slices }
+import ./queues { max_levels }
+import ./times { Span }
+import ./workload { Count, Workload }
+
+pub type LevelCount = Int where 1 <= it <= max_levels
+
+pub data Search { levels: LevelCount, shortest: Span, longest: Span, tries: Count }
+  where shortest <= longest
+
+pub data Trial { slices: Slices, score: Slowdown }
+
+// `ranking` has every table that was tried, with the best first.
+pub data Tuning { textbook: Trial, ranking: List<Trial> }
+
+// A table, as each level's rung on the ladder. A lower level never has a shorter slice.
+type Table = List<Int>
+
+const textbook_top_slice = 10_000
+
+// How many rungs a slice may move at once. The long moves get across flat stretches.
+const moves = [1, -1, 2, -2, 4, -4, 8, -8, 16, -16]
+
+pub fn tune(tasks: Workload, settings: Settings, search: Search) -> Tuning {
+  tried = explore(tasks, settings, search)
+  Tuning { textbook: tried[0], ranking: ranked(tried) }
+}
+
+// Of tables with the same score, the one that was tried first stays first.
+fn ranked(tried: [Trial]) -> List<Trial> { tried.sorted_by(trial => trial.score) }
+
+// Returns the trials in the order that they were chosen. There are fewer than `search.tries` only
+// if every table has been tried.
+fn explore(tasks: Workload, settings: Settings, search: Search) -> List<Trial> {
+  rungs = ladder.between(search.shortest, search.longest)
+  var tried = List<Trial>(), seen = Set<Table>(), leads = Leads {}
+  var proposed = [textbook(rungs, search.levels)] + grid(rungs.size, search.levels)
+  loop {
+    var batch = List<Table>()
+    for table in proposed {
+      if seen.size < search.tries and not seen.has(table) {
+        seen.add(table)
+        batch.push(table)
+      }
+    }
+
+    trials =
+      parallel.map(batch, table => try_table(tasks, settings, table.map(rung => rungs[rung])))
+    for at, trial in trials { leads.add(batch[at], trial.score) }
+    tried.append(trials)
+    if tried.size == search.tries { return tried }
+    most_promising = leads.take_best() else return tried
+    proposed = neighbors(most_promising, rungs.size)
+  }
+}
+
+// The tables whose neighbors haven't been tried. One that repeats an earlier score usually differs
+// only in a slice that no task uses up. It goes behind all those that don't, or the search would
+// spend its tries on a flat stretch.
+type Leads { heap: Heap<(Bool, Slowdown, Table)> = Heap(), scores: Set<Slowdown> = Set() }
+
+fn Leads.add(edit self, take table: Table, score: Slowdown) {
+  @heap.push((@scores.has(score), score, table), (a, b) => a < b)
+  @scores.add(score)
+}
+
+fn Leads.take_best(edit self) -> Table? { (try @heap.pop((a, b) => a < b)).2 }
+
+fn try_table(tasks: Workload, settings: Settings, slices: Slices) -> Trial {
+  Trial { slices, score: figures.measure(tasks, Policy { slices, settings }).score() }
+}
+
+// Returns 10ms, doubled at each level, or as near to that as the ladder goes.
+fn textbook(rungs: [Span], levels: LevelCount) -> Table {
+  top = rungs.partition_point(slice => slice < textbook_top_slice)
+  List.filled_by(levels, level => min(top + level * rungs_per_doubling, rungs.size - 1))
+}
+
+// Returns tables that rise evenly from the top level to the bottom one. The coarsest grid comes
+// first, so that even a few tries cover the whole range.
+fn grid(rung_count: Size, levels: LevelCount) -> List<Table> {
+  var tables = List<Table>()
+  for parts in [2, 4, 8] {
+    for low in 0..=parts {
+      for high in low..=parts {
+        top = (rung_count - 1) * low / parts
+        bottom = (rung_count - 1) * high / parts
+        tables.push(
+          List.filled_by(levels, level => top + (bottom - top) * level / max(levels - 1, 1))
+        )
+      }
+    }
+  }
+
+  tables
+}
+
+// Returns the tables that come from moving one slice, and putting the slices back in order.
+fn neighbors(table: Table, rung_count: Size) -> List<Table> {
+  var tables = List<Table>()
+  for step in moves {
+    for level, rung in table {
+      if not 0 <= rung + step < rung_count { continue }
+      var moved = copy table
+      moved[level] += step
+      moved.sort()
+      tables.push(moved)
+    }
+  }
+
+  tables
+}

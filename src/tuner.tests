@@ -1,0 +1,72 @@
+import ./samples { SmallPolicy, SmallWorkload }
+
+type Tries = Int where 1 <= it <= 60
+
+test "the recommended table has the best score, and every score can be repeated" (
+  small: SmallWorkload,
+  policy: SmallPolicy,
+  tries: Tries,
+) {
+  tasks = small.tasks()
+  Policy { slices, settings } = policy.policy()
+  search = Search { levels: slices.size, shortest: slices[0], longest: 200, tries }
+  ranking = tune(tasks, settings, search).ranking
+  expect ranking.size == min(tries, table_count(search))
+  expect Set.of(ranking.map(trial => trial.slices)).size == ranking.size
+  for trial in ranking {
+    expect ranking[0].score <= trial.score
+    expect figures.measure(tasks, Policy { slices: trial.slices, settings }).score() == trial.score
+    expect trial.slices.size == search.levels and trial.slices.is_sorted()
+    expect trial.slices.all(slice => search.shortest <= slice <= search.longest)
+  }
+}
+
+// Counts the ways to choose a rung for each level, in order and with repeats.
+fn table_count(search: Search) -> Int {
+  rung_count = ladder.between(search.shortest, search.longest).size
+  var count = 1
+  for level in 0..search.levels { count = count * (rung_count + level) / (level + 1) }
+  count
+}
+
+const usual = Settings { slices_per_allowance: 2, boost_period: 50_000, switch_cost: 20 }
+
+fn desktop() -> Workload {
+  workload.parse(
+    "editor: run 300us, wait 7ms, repeat 20\nplayer: run 2ms, wait 9ms, repeat 12\nhog: run 90ms"
+  )
+}
+
+test "with tries to spare, it tries every table once and stops" {
+  search = Search {
+    levels: 3,
+    shortest: 1000,
+    longest: each(1000, 1100, 2500),
+    tries: Int.max_value(),
+  }
+
+  expect tune(desktop(), usual, search).ranking.size == table_count(search)
+}
+
+// This workload has wide flat stretches, where the bottom slice makes no difference.
+test "the default number of tries comes within 1% of trying all 6,545 tables" {
+  search = Search { levels: 3, shortest: 500, longest: 20_000, tries: 1000 }
+  found = tune(desktop(), usual, search)
+  best = tune(desktop(), usual, Search { ..search, tries: table_count(search) }).ranking[0]
+  expect found.ranking[0].score * 100 <= best.score * 101
+  expect found.ranking[0].score < found.textbook.score
+}
+
+test "more tries only add to those of a shorter search" {
+  search = Search { levels: 4, shortest: 100, longest: 200_000, tries: 120 }
+  fewer = each(1, 30, 90)
+  expect explore(desktop(), usual, Search { ..search, tries: fewer })
+    == explore(desktop(), usual, search)[..fewer]
+}
+
+test "the textbook table wins a tie" {
+  search = Search { levels: 4, shortest: 100, longest: 200_000, tries: 100 }
+  found = tune(workload.parse("alone: run 1s"), usual, search)
+  expect found.ranking[0] == found.textbook
+  expect found.textbook.slices == [10_000, 20_000, 40_000, 80_000]
+}

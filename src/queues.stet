@@ -3,6 +3,8 @@
 // The lists are linked through one array, with a slot for each task, and a bitmap says which of
 // them have a task. So no operation allocates, or takes longer when there are more tasks.
 
+import cost
+
 // The bitmap is one word.
 pub const max_levels = 64
 
@@ -23,15 +25,30 @@ pub fn Queues.new(task_count: Size) -> Queues {
 
 // Returns the task that should run, and leaves it at the front of its queue. That's how a task
 // that's preempted keeps its place.
-pub fn Queues.pick(self) -> TaskId? { @ends[try highest_level(@occupied)].first }
+pub fn Queues.pick(self) -> TaskId? {
+  claim never allocates
+  claim cost.steps() <= 20
+  claim (result is none) == (@occupied == 0)
+  claim every level: Level {
+    if is_highest(@occupied, level) { result == @ends[level].first }
+  }
+
+  @ends[try highest_level(@occupied)].first
+}
 
 // Adds a task, which mustn't be in any queue, to the back of one.
 pub fn Queues.push(edit self, level: Level, task: TaskId) {
+  claim never allocates
+  claim cost.steps() <= 20
+
   @append(level, Ends { first: task, last: task })
 }
 
 // Removes the task that `pick` returns.
 pub fn Queues.remove_picked(edit self) {
+  claim never allocates
+  claim cost.steps() <= 20
+
   level = highest_level(@occupied) else panic("no task is queued")
   edit ends = @ends[level]
   if ends.first == ends.last { @occupied &= ~bit(level) } else { ends.first = @behind[ends.first] }
@@ -61,12 +78,14 @@ fn bit(level: Level) -> u64 { u64(1) << level }
 
 fn highest_level(bitmap: u64) -> Level? {
   claim (result is none) == (bitmap == 0)
-  claim if result is some(level) {
-    is_set(bitmap, level)
-      and every above in 0..max_levels { above >= level or not is_set(bitmap, above) }
-  } by bits
+  claim every level in 0..max_levels { (result == level) == is_highest(bitmap, level) } by bits
 
   if bitmap == 0 { none } else { bitmap.trailing_zeros() }
+}
+
+spec fn is_highest(bitmap: u64, level: Int) -> Bool {
+  is_set(bitmap, level)
+    and every above in 0..max_levels { above >= level or not is_set(bitmap, above) }
 }
 
 spec fn is_set(bitmap: u64, level: Int) -> Bool {

@@ -30,20 +30,41 @@ const textbook_top_slice = 10_000
 const moves = [1, -1, 2, -2, 4, -4, 8, -8, 16, -16]
 
 pub fn tune(tasks: Workload, settings: Settings, search: Search) -> Tuning {
+  claim if succeeds {
+    result.ranking.size > 0
+      and every trial in result.ranking { result.ranking[0].score <= trial.score }
+  }
+
+  claim if succeeds {
+    every trial in result.ranking { is_repeatable(tasks, settings, trial) }
+  }
+
   tried = explore(tasks, settings, search)
   Tuning { textbook: tried[0], ranking: ranked(tried) }
 }
 
 // Of tables with the same score, the one that was tried first stays first.
-fn ranked(tried: [Trial]) -> List<Trial> { tried.sorted_by(trial => trial.score) }
+fn ranked(tried: [Trial]) -> List<Trial> {
+  // No trial is lost, changed or made up, and none has a better score than the first.
+  claim is_permutation(result, tried)
+  claim every trial in tried { result[0].score <= trial.score }
+
+  tried.sorted_by(trial => trial.score)
+}
 
 // Returns the trials in the order that they were chosen. There are fewer than `search.tries` only
 // if every table has been tried.
 fn explore(tasks: Workload, settings: Settings, search: Search) -> List<Trial> {
+  claim if succeeds {
+    every trial in result { is_repeatable(tasks, settings, trial) }
+  }
+
   rungs = ladder.between(search.shortest, search.longest)
   var tried = List<Trial>(), seen = Set<Table>(), leads = Leads {}
   var proposed = [textbook(rungs, search.levels)] + grid(rungs.size, search.levels)
   loop {
+    invariant every trial in tried { is_repeatable(tasks, settings, trial) }
+
     var batch = List<Table>()
     for table in proposed {
       if seen.size < search.tries and not seen.has(table) {
@@ -52,8 +73,7 @@ fn explore(tasks: Workload, settings: Settings, search: Search) -> List<Trial> {
       }
     }
 
-    trials =
-      parallel.map(batch, table => try_table(tasks, settings, table.map(rung => rungs[rung])))
+    trials = try_tables(tasks, settings, batch.map(table => table.map(rung => rungs[rung])))
     for at, trial in trials { leads.add(batch[at], trial.score) }
     tried.append(trials)
     if tried.size == search.tries { return tried }
@@ -74,8 +94,21 @@ fn Leads.add(edit self, take table: Table, score: Slowdown) {
 
 fn Leads.take_best(edit self) -> Table? { (try @heap.pop((a, b) => a < b)).2 }
 
+fn try_tables(tasks: Workload, settings: Settings, tables: [List<Span>]) -> List<Trial> {
+  claim if succeeds {
+    every trial in result { is_repeatable(tasks, settings, trial) }
+  }
+
+  parallel.map(tables, slices => try_table(tasks, settings, slices))
+}
+
 fn try_table(tasks: Workload, settings: Settings, slices: Slices) -> Trial {
   Trial { slices, score: figures.measure(tasks, Policy { slices, settings }).score() }
+}
+
+// Whether running the trial's table again gives its score.
+spec fn is_repeatable(tasks: Workload, settings: Settings, trial: Trial) -> Bool {
+  try_table(tasks, settings, trial.slices) returns again and again == trial
 }
 
 // Returns 10ms, doubled at each level, or as near to that as the ladder goes.

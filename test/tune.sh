@@ -1,0 +1,21 @@
+#!/bin/sh
+# Tunes the example with the built program, $PROGRAM, where the search runs on real threads.
+set -eu
+
+desktop="$(dirname "$0")/../examples/desktop.txt"
+
+"$PROGRAM" tune "$desktop" --top 1000 > tuned
+"$PROGRAM" tune "$desktop" --top 1000 > again
+cmp tuned again
+
+# All of the tables are listed, and none has a lower score than the recommended one.
+awk '/^Rank/ { listing = 1; next } /^$/ { listing = 0 } listing { print $2 }' tuned > scores
+test "$(wc -l < scores)" -eq 1000
+test "$(sort -n scores | head -n 1)" = "$(awk '/^Score/ { print $2 }' tuned)"
+
+# Rerunning it gives exactly the printed figures. The options are meant to be split into words.
+"$PROGRAM" run "$desktop" $(sed -n 's/^Policy *//p' tuned) > rerun
+sed -n '/^Policy/,$p' tuned | diff - rerun
+
+# The cheater is exposed, and nobody else is accused.
+test "$(awk '/SUSPECT/ { print $1 }' tuned)" = miner

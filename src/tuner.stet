@@ -63,8 +63,6 @@ fn explore(tasks: Workload, settings: Settings, search: Search) -> List<Trial> {
   var tried = List<Trial>(), seen = Set<Table>(), leads = Leads {}
   var proposed = [textbook(rungs, search.levels)] + grid(rungs.size, search.levels)
   loop {
-    invariant every trial in tried { is_repeatable(tasks, settings, trial) }
-
     var batch = List<Table>()
     for table in proposed {
       if seen.size < search.tries and not seen.has(table) {

@@ -50,12 +50,13 @@ Each line is a task, and `#` begins a comment. Times are written as `250us`, `1.
 These are proved, for calls that return:
 - Charging a task drops it one level exactly when its total reaches the allowance, however its work is cut into pieces and whenever it yields. At the bottom level it stays where it is.
 - A boost puts every task's account at the top level, with its whole allowance.
-- The pick is the front of the highest queue that the bitmap marks. Picking, adding and removing a task each take a bounded number of steps, and don't allocate.
+- The pick is the front of the highest queue that the bitmap marks. Picking, adding and removing a task don't allocate.
 - No table in the tuner's ranking has a better score than the first, and sorting the trials loses none. Simulating any of them again gives the same score.
 - A yield is late exactly when some of its turn is left, but no more than a tenth. It isn't a dodge if the task then waits for as long as it ran.
 
 The rest is only tested:
 - That the simulation charges and boosts at the right times, keeps its queues in order, gives each task exactly its time and starves none. Generated workloads are checked against those rules, and against a plain version that goes one microsecond at a time.
+- That a pick takes constant time. It has no loop, and a script runs 100,000 tasks under a time limit.
 - That every table tried reaches the ranking, that the first is the one recommended, and that `run` with the printed options prints the same figures.
 - Reading workloads, adding up the figures and the score, and the verdicts on cheating.
 

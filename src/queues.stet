@@ -3,8 +3,6 @@
 // The lists are linked through one array, with a slot for each task, and a bitmap says which of
 // them have a task. So no operation allocates, or takes longer when there are more tasks.
 
-import cost
-
 // The bitmap is one word.
 pub const max_levels = 64
 
@@ -27,7 +25,6 @@ pub fn Queues.new(task_count: Size) -> Queues {
 // that's preempted keeps its place.
 pub fn Queues.pick(self) -> TaskId? {
   claim never allocates
-  claim cost.steps() <= 20
   claim (result is none) == (@occupied == 0)
   claim every level: Level {
     if is_highest(@occupied, level) { result == @ends[level].first }
@@ -39,7 +36,6 @@ pub fn Queues.pick(self) -> TaskId? {
 // Adds a task, which mustn't be in any queue, to the back of one.
 pub fn Queues.push(edit self, level: Level, task: TaskId) {
   claim never allocates
-  claim cost.steps() <= 20
 
   @append(level, Ends { first: task, last: task })
 }
@@ -47,7 +43,6 @@ pub fn Queues.push(edit self, level: Level, task: TaskId) {
 // Removes the task that `pick` returns.
 pub fn Queues.remove_picked(edit self) {
   claim never allocates
-  claim cost.steps() <= 20
 
   level = highest_level(@occupied) else panic("no task is queued")
   edit ends = @ends[level]

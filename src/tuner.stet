@@ -8,6 +8,7 @@ import ./figures { Slowdown }
 import ./ladder { rungs_per_doubling }
 import ./policy { Policy, Settings, Slices }
 import ./queues { max_levels }
+import ./simulation
 import ./times { Span }
 import ./workload { Count, Workload }
 
@@ -35,6 +36,24 @@ pub fn tune(tasks: Workload, settings: Settings, search: Search) -> Tuning {
       and every trial in result.ranking { result.ranking[0].score <= trial.score }
   }
 
+  // The rest are in order too, so the ones that are listed are the best.
+  claim if succeeds {
+    every at in 1..result.ranking.size { result.ranking[at - 1].score <= result.ranking[at].score }
+  }
+
+  // Every table that was scored is in the ranking, so none of them beats the first.
+  claim if succeeds {
+    every try_tables(_, _, _) returned trials {
+      every trial in trials {
+        result.ranking.has(trial) and result.ranking[0].score <= trial.score
+      }
+    }
+  }
+
+  // There's no other way for a table to be tried.
+  claim never uses simulation.run except [try_tables]
+
+  // Running a ranked table again gives its score.
   claim if succeeds {
     every trial in result.ranking { is_repeatable(tasks, settings, trial) }
   }
@@ -48,6 +67,7 @@ fn ranked(tried: [Trial]) -> List<Trial> {
   // No trial is lost, changed or made up, and none has a better score than the first.
   claim is_permutation(result, tried)
   claim every trial in tried { result[0].score <= trial.score }
+  claim every at in 1..result.size { result[at - 1].score <= result[at].score }
 
   tried.sorted_by(trial => trial.score)
 }
@@ -56,6 +76,12 @@ fn ranked(tried: [Trial]) -> List<Trial> {
 // if every table has been tried.
 fn explore(tasks: Workload, settings: Settings, search: Search) -> List<Trial> {
   claim if succeeds {
+    every try_tables(_, _, _) returned trials {
+      every trial in trials { result.has(trial) }
+    }
+  }
+
+  claim if succeeds {
     every trial in result { is_repeatable(tasks, settings, trial) }
   }
 
@@ -63,6 +89,10 @@ fn explore(tasks: Workload, settings: Settings, search: Search) -> List<Trial> {
   var tried = List<Trial>(), seen = Set<Table>(), leads = Leads {}
   var proposed = [textbook(rungs, search.levels)] + grid(rungs.size, search.levels)
   loop {
+    invariant every try_tables(_, _, _) returned trials {
+      every trial in trials { tried.has(trial) }
+    }
+
     var batch = List<Table>()
     for table in proposed {
       if seen.size < search.tries and not seen.has(table) {
@@ -93,6 +123,11 @@ fn Leads.add(edit self, take table: Table, score: Slowdown) {
 fn Leads.take_best(edit self) -> Table? { (try @heap.pop((a, b) => a < b)).2 }
 
 fn try_tables(tasks: Workload, settings: Settings, tables: [List<Span>]) -> List<Trial> {
+  // There's one trial for each table.
+  claim if succeeds {
+    result.size == tables.size and every at, trial in result { trial.slices == tables[at] }
+  }
+
   claim if succeeds {
     every trial in result { is_repeatable(tasks, settings, trial) }
   }

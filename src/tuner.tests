@@ -48,6 +48,25 @@ test "with tries to spare, it tries every table once and stops" {
   expect tune(desktop(), usual, search).ranking.size == table_count(search)
 }
 
+test "a search of more than the default number of tries ranks every table that there is" {
+  tasks = workload.parse("a: run 90us\nb: run 7us, wait 20us, repeat 5\nc: run 40us, dodge 1us")
+  rungs = ladder.between(1, 40)
+  var all = List<Trial>()
+  for top in 0..rungs.size {
+    for middle in top..rungs.size {
+      for bottom in middle..rungs.size {
+        slices: Slices = [rungs[top], rungs[middle], rungs[bottom]]
+        score = figures.measure(tasks, Policy { slices, settings: usual }).score()
+        all.push(Trial { slices, score })
+      }
+    }
+  }
+
+  ranking = tune(tasks, usual, Search { levels: 3, shortest: 1, longest: 40, tries: 5000 }).ranking
+  expect ranking.size == 2024 and ranking.sorted_by(trial => trial.slices) == all
+  expect ranking.map(trial => trial.score) == all.map(trial => trial.score).sorted()
+}
+
 // This workload has wide flat stretches, where the bottom slice makes no difference.
 test "the default number of tries comes within 1% of trying all 6,545 tables" {
   search = Search { levels: 3, shortest: 500, longest: 20_000, tries: 1000 }

@@ -29,6 +29,37 @@ fn print_timeline(tasks: Workload, policy: Policy) {
 }
 
 fn execute(given: Options) {
+  // `run` prints the report of the given table, under the given settings.
+  claim before io.write_stdout(text) {
+    if given.command is :run(_, run) {
+      any load(_) returned tasks {
+        text
+          == report.of_run(tasks, Policy {
+            slices: run.slices.slices,
+            settings: given.settings(),
+          }).bytes
+      }
+    }
+  }
+
+  // `tune` scores tables under the given settings, and ends with the same report of the winner.
+  claim before io.write_stdout(text) {
+    if given.command is :tune(_, tune) {
+      any tuner.tune(tasks, settings, search) returned tuning {
+        (any load(_) returned loaded { loaded == tasks })
+          and settings == given.settings()
+          and search == tune.search()
+          and text.ends_with(report.of_run(tasks, Policy {
+            slices: tuning.ranking[0].slices,
+            settings,
+          }))
+      }
+    }
+  }
+
+  claim tuner.tune.calls.size <= 1 and load.calls.size <= 1
+  claim if succeeds { io.write_stdout.calls.size == 1 }
+
   match given.command {
     :run(file, run) => {
       policy = Policy { slices: run.slices.slices, settings: given.settings() }

@@ -175,6 +175,19 @@ fn after_label(output: Str, label: Str) -> Str {
   panic("no line has that label")
 }
 
+// Tunes the workload, and runs it again with the options that were printed. `settings` has to be
+// written as the tool writes it.
+fn expect_same_rerun(input: Str, search: Str, settings: Str) {
+  tuned = run_command("tune - {search} {settings}", input: input).stdout
+  rerun = run_command("run - {after_label(tuned, "Policy")}", input: input)
+  expect rerun.exit_code == 0 and tuned.ends_with("options.\n\n{rerun.stdout}")
+
+  [score, slices, ..] = after_label(tuned, "   1 ").words().list() else panic("no first rank")
+  expect after_label(tuned, "Tried").ends_with("recommend {slices}.")
+  expect after_label(rerun.stdout, "Score").starts_with("{score} ")
+  expect after_label(rerun.stdout, "Policy") == "--slices {slices} {settings}"
+}
+
 test "rerunning the recommended table gives exactly the printed figures" (
   tasks: SmallWorkload,
   small: SmallPolicy,
@@ -182,13 +195,29 @@ test "rerunning the recommended table gives exactly the printed figures" (
   input = tasks.tasks().map(task => task_line(task)).join("")
   search = "--levels {small.policy().slices.size} --shortest 1us --longest 50us --tries 20"
   settings = "--allowance {small.slices_per_allowance} --boost {small.boost_period}us --switch-cost {small.switch_cost}us"
-  with_tool(() => {
-    tuned = run_command("tune - {search} {settings}", input: input).stdout
-    rerun = run_command("run - {after_label(tuned, "Policy")}", input: input)
-    expect rerun.exit_code == 0 and tuned.ends_with("options.\n\n{rerun.stdout}")
+  with_tool(() => expect_same_rerun(input, search, settings))
+}
 
-    [score, slices, ..] = after_label(tuned, "   1 ").words().list() else panic("no first rank")
-    expect after_label(rerun.stdout, "Score").starts_with("{score} ")
-    expect after_label(rerun.stdout, "Policy") == "--slices {slices} {settings}"
+// The generated times above are all under a millisecond.
+test "a rerun gives the same figures when the times are long, or aren't round" with scenarios {
+  input = "hog: run 9s\nrival: run 7s, dodge 1ms\neditor: run 30ms, wait 100ms, repeat 90"
+  search = "--levels 3 --tries 6 "
+    + each("--shortest 10.001ms --longest 1.000001s", "--shortest 2s --longest 1000y")
+
+  settings = each(
+    "--allowance 2 --boost 5s --switch-cost 10us",
+    "--allowance 3 --boost 1.000001s --switch-cost 1.001ms",
+    "--allowance 17 --boost 1152921504606.846976s --switch-cost 3600.000001s",
+  )
+
+  with_tool(() => expect_same_rerun(input, search, settings))
+}
+
+test "the options that are left out have their defaults, in tune as in run" with scenarios {
+  with_tool(() => {
+    settings = "--allowance 2 --boost 1s --switch-cost 10us"
+    search = "--levels 4 --shortest 100us --longest 200ms --tries 1000 --top 5"
+    expect run_command("run pair --slices 5us") == run_command("run pair --slices 5us {settings}")
+    expect run_command("tune pair") == run_command("tune pair {search} {settings}")
   })
 }

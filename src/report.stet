@@ -9,6 +9,13 @@ import ./workload { Count, Workload }
 
 // Runs the workload, and describes what happened.
 pub fn of_run(tasks: Workload, policy: Policy) -> Text {
+  // The figures and the signs come from this very workload and policy, which is the one printed.
+  claim before figures.measure(measured, under) { measured == tasks and under == policy }
+  claim before cheating.watch(watched, under) { watched == tasks and under == policy }
+  claim if succeeds {
+    result.starts_with(summary(policy, figures.measure(tasks, policy)))
+  }
+
   found = figures.measure(tasks, policy)
   [
     summary(policy, found),
@@ -20,6 +27,15 @@ pub fn of_run(tasks: Workload, policy: Policy) -> Text {
 
 // Lists the best tables, and ends with just what `run` prints for the best of all.
 pub fn of_tuning(tasks: Workload, settings: Settings, tuning: Tuning, top: Count) -> Text {
+  // The first in the ranking is the one that's recommended, and the one whose figures are printed.
+  claim if succeeds {
+    result.starts_with(headline(tuning.ranking.size, tuning.ranking[0].slices))
+  }
+
+  claim if succeeds {
+    result.ends_with(of_run(tasks, Policy { slices: tuning.ranking[0].slices, settings }))
+  }
+
   Tuning { textbook, ranking } = tuning
   var rows: List<List<Text>> = [["Rank", "Score", "Slices"]]
   for at, trial in ranking {
@@ -30,11 +46,15 @@ pub fn of_tuning(tasks: Workload, settings: Settings, tuning: Tuning, top: Count
 
   best = ranking[0].slices
   [
-    "Tried {ranking.size.with_noun("table", "tables")}, and recommend {slices_text(best)}.\n",
+    headline(ranking.size, best),
     unicode.format_table(rows, [:right, :right, :left]),
     "To get these figures again, give `mlfq run` this workload and the policy's options.\n",
     of_run(tasks, Policy { slices: best, settings }),
   ].join("\n")
+}
+
+fn headline(tries: Size, best: [times.Span]) -> Text {
+  "Tried {tries.with_noun("table", "tables")}, and recommend {slices_text(best)}.\n"
 }
 
 // Returns the options with which `run` uses exactly this policy.

@@ -56,7 +56,14 @@ data Entry { account: Account = Account {}, boosts: Int = 0 }
 pub type Ledger { entries: List<Entry>, boosts: Int }
   claim every entry in @entries { entry.boosts <= @boosts }
 
+pub spec fn Ledger.task_count(self) -> Int { @entries.size }
+
 pub fn Ledger.new(task_count: Size) -> Ledger {
+  claim result.task_count() == task_count
+  claim every task: TaskId {
+    if task < task_count { result.get(task) == Account {} }
+  }
+
   Ledger { entries: List.filled(task_count, Entry {}), boosts: 0 }
 }
 

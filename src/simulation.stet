@@ -40,10 +40,37 @@ type Machine {
   last_task: TaskId? = none,  // The processor can go back to this one without a switch.
 }
 
+// This holds between steps. It isn't a claim on the type, since a step that fails stops halfway.
+spec fn Machine.is_sound(self) -> Bool {
+  @progress.size == @tasks.size
+    and @ledger.task_count() == @tasks.size
+    and @queues.room() == @tasks.size
+    and (every sleeper in @sleepers.items() { sleeper.task < @tasks.size })
+    and every task: TaskId {
+      if task < @tasks.size { @is_in_place(task) }
+    }
+}
+
+// A task is queued, asleep or finished, and only one of those. Its queue is its account's level.
+spec fn Machine.is_in_place(self, task: TaskId) -> Bool {
+  level = @queues.level_of(task)
+  Int(level is not none)
+        + times_asleep(@sleepers.items(), task)
+        + Int(@progress[task].passes_left == 0)
+      == 1
+    and (level is none or level == @ledger.get(task).level)
+}
+
+spec fn times_asleep(sleepers: [Sleeper], task: TaskId) -> Int {
+  sleepers.count(sleeper => sleeper.task == task)
+}
+
 // Calls `observe` with each event and its time, in order, until every task has finished.
 pub fn run<E>(tasks: Workload, policy: Policy, observe: fn(Time, Event) fails E) {
   var machine = Machine.new(tasks, policy)
   loop {
+    invariant machine.is_sound()
+
     if machine.queues.pick() is none {
       next = machine.sleepers.peek() else return
       machine.now = max(machine.now, next.wakes_at)
@@ -60,6 +87,8 @@ pub fn run<E>(tasks: Workload, policy: Policy, observe: fn(Time, Event) fails E)
 }
 
 fn Machine.new(tasks: [Task], policy: Policy) -> Machine {
+  claim if succeeds { result.is_sound() }
+
   arrivals =
     List.filled_by(tasks.size, id => Sleeper { wakes_at: tasks[id].start, task: TaskId(id) })
   Machine {
@@ -82,9 +111,14 @@ fn wakes_first(a: Sleeper, b: Sleeper) -> Bool { (a.wakes_at, a.task) < (b.wakes
 
 // Takes the wake-ups and boosts that are due, in order. Some may have come during a switch.
 fn Machine.catch_up<E>(edit self, observe: fn(Time, Event) fails E) {
+  proved require @is_sound()
+  claim if succeeds { @is_sound() }
+
   while @sleepers.peek() is some(Sleeper { wakes_at, task }) and wakes_at <= @now {
-    @sleepers.pop(wakes_first)
+    invariant @is_sound()
+
     @boost_if_due(wakes_at, observe)
+    @sleepers.pop(wakes_first)
     level = @ledger.get(task).level
     @queues.push(level, task)
     observe(wakes_at, :woke(task, level))
@@ -94,6 +128,21 @@ fn Machine.catch_up<E>(edit self, observe: fn(Time, Event) fails E) {
 }
 
 fn Machine.boost_if_due<E>(edit self, moment: Time, observe: fn(Time, Event) fails E) {
+  proved require @is_sound()
+  claim if succeeds { @is_sound() }
+  claim identical(@sleepers, old @sleepers)
+
+  // A boost gives every task a new account, and leaves each queued one in the top queue.
+  claim if moment >= old @next_boost {
+    every task: TaskId {
+      if task < @tasks.size {
+        @ledger.get(task) == Account {}
+          and @queues.level_of(task)
+            == if (old @queues).level_of(task) is none { none } else { some(0) }
+      }
+    }
+  }
+
   if moment < @next_boost { return }
 
   // A boost gives every task a new turn. One that's in the middle of its turn goes to the back of
@@ -112,6 +161,9 @@ fn Machine.boost_if_due<E>(edit self, moment: Time, observe: fn(Time, Event) fai
 
 // A switch can't be interrupted, but another task may come first by the time that it's done.
 fn Machine.switch_to<E>(edit self, task: TaskId, observe: fn(Time, Event) fails E) {
+  proved require @is_sound()
+  claim if succeeds { @is_sound() }
+
   observe(@now, :switched(task))
   @now = times.add(@now, @settings.switch_cost)
   @last_task = task
@@ -119,6 +171,9 @@ fn Machine.switch_to<E>(edit self, task: TaskId, observe: fn(Time, Event) fails 
 
 // Runs the task that was picked until it stops, or until something happens that may preempt it.
 fn Machine.run_task<E>(edit self, task: TaskId, observe: fn(Time, Event) fails E) {
+  proved require @is_sound() and @queues.pick() == task
+  claim if succeeds { @is_sound() }
+
   var account = @ledger.get(task)
   Account { level, turn_used, .. } = account
   turn_left = account.turn_left(@levels)

@@ -12,7 +12,16 @@ pub data Settings { slices_per_allowance: Count, boost_period: Span, switch_cost
 
 pub data Policy { slices: Slices, settings: Settings }
 
+pub spec fn Policy.has_levels(self, levels: [Limits]) -> Bool {
+  levels.size == @slices.size and every level, limits in levels {
+    limits.slice == @slices[level]
+      and limits.allowance == @slices[level] * @settings.slices_per_allowance
+  }
+}
+
 pub fn Policy.levels(self) -> List<Limits> {
+  claim if succeeds { @has_levels(result) }
+
   @slices.map(slice => {
     allowance = slice.checked_mul(@settings.slices_per_allowance) else fail TooLong {}
     Limits { slice, allowance: Span.of(allowance) else fail TooLong {} }

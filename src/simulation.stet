@@ -2,7 +2,10 @@
 //
 // The clock jumps from one event to the next. Things that happen at the same moment are taken in
 // this order: the running task's stop, then a boost, then wake-ups in the workload's order.
-import ./accounts { Account, Ledger, Limits }
+part soundness
+
+import ./accounts { Account, Ledger, Limits, Outcome }
+import ./audit { Audit, allowances_above }
 import ./policy { Policy, Settings }
 import ./queues { Level, Queues, TaskId }
 import ./times { Span, Time }
@@ -35,38 +38,19 @@ type Machine {
   ledger: Ledger,
   queues: Queues,
   sleepers: Heap<Sleeper>,
+  audit: Audit,
   now: Time = 0,
   next_boost: Int,
   last_task: TaskId? = none,  // The processor can go back to this one without a switch.
 }
 
-// This holds between steps. It isn't a claim on the type, since a step that fails stops halfway.
-spec fn Machine.is_sound(self) -> Bool {
-  @progress.size == @tasks.size
-    and @ledger.task_count() == @tasks.size
-    and @queues.room() == @tasks.size
-    and (every sleeper in @sleepers.items() { sleeper.task < @tasks.size })
-    and every task: TaskId {
-      if task < @tasks.size { @is_in_place(task) }
-    }
-}
-
-// A task is queued, asleep or finished, and only one of those. Its queue is its account's level.
-spec fn Machine.is_in_place(self, task: TaskId) -> Bool {
-  level = @queues.level_of(task)
-  Int(level is not none)
-        + times_asleep(@sleepers.items(), task)
-        + Int(@progress[task].passes_left == 0)
-      == 1
-    and (level is none or level == @ledger.get(task).level)
-}
-
-spec fn times_asleep(sleepers: [Sleeper], task: TaskId) -> Int {
-  sleepers.count(sleeper => sleeper.task == task)
-}
-
 // Calls `observe` with each event and its time, in order, until every task has finished.
 pub fn run<E>(tasks: Workload, policy: Policy, observe: fn(Time, Event) fails E) {
+  // The events are held to the rules in audit.stet, for this workload and this policy.
+  claim before Audit.new(audited, under) {
+    audited == tasks and under == policy and not Audit.new called
+  }
+
   var machine = Machine.new(tasks, policy)
   loop {
     invariant machine.is_sound()
@@ -103,6 +87,7 @@ fn Machine.new(tasks: [Task], policy: Policy) -> Machine {
     ledger: Ledger.new(tasks.size),
     queues: Queues.new(tasks.size),
     sleepers: Heap.of(arrivals, wakes_first),
+    audit: Audit.new(tasks, policy),
     next_boost: policy.settings.boost_period,
   }
 }
@@ -121,14 +106,14 @@ fn Machine.catch_up<E>(edit self, observe: fn(Time, Event) fails E) {
     @sleepers.pop(wakes_first)
     level = @ledger.get(task).level
     @queues.push(level, task)
-    observe(wakes_at, :woke(task, level))
+    @audit.report(wakes_at, :woke(task, level), observe)
   }
 
   @boost_if_due(@now, observe)
 }
 
 fn Machine.boost_if_due<E>(edit self, moment: Time, observe: fn(Time, Event) fails E) {
-  proved require @is_sound()
+  proved require @is_sound() and moment <= @now
   claim if succeeds { @is_sound() }
   claim identical(@sleepers, old @sleepers)
 
@@ -147,16 +132,13 @@ fn Machine.boost_if_due<E>(edit self, moment: Time, observe: fn(Time, Event) fai
 
   // A boost gives every task a new turn. One that's in the middle of its turn goes to the back of
   // its queue first, or with frequent boosts it would keep the processor for good.
-  if @queues.pick() is some(task) and @ledger.get(task).turn_used > 0 {
-    @queues.remove_picked()
-    @queues.push(@ledger.get(task).level, task)
-  }
+  if @queues.pick() is some(task) and @ledger.get(task).turn_used > 0 { @send_to_back(task) }
 
   @queues.merge_into_top()
   @ledger.boost()
   latest = moment - moment % @settings.boost_period
   @next_boost = latest + @settings.boost_period
-  observe(latest, :boosted)
+  @audit.report(latest, :boosted, observe)
 }
 
 // A switch can't be interrupted, but another task may come first by the time that it's done.
@@ -164,7 +146,7 @@ fn Machine.switch_to<E>(edit self, task: TaskId, observe: fn(Time, Event) fails 
   proved require @is_sound()
   claim if succeeds { @is_sound() }
 
-  observe(@now, :switched(task))
+  @audit.report(@now, :switched(task), observe)
   @now = times.add(@now, @settings.switch_cost)
   @last_task = task
 }
@@ -174,40 +156,80 @@ fn Machine.run_task<E>(edit self, task: TaskId, observe: fn(Time, Event) fails E
   proved require @is_sound() and @queues.pick() == task
   claim if succeeds { @is_sound() }
 
-  var account = @ledger.get(task)
+  account = @ledger.get(task)
   Account { level, turn_used, .. } = account
   turn_left = account.turn_left(@levels)
   until_dodge = time_until_dodge(@tasks[task], turn_left)
   time = min(min(@progress[task].run_left, until_dodge else turn_left), @next_interrupt() - @now)
-  observe(@now, :ran(task, level, time))
+  outcome = @compute(task, time, observe)
+  if @progress[task].run_left == 0 or until_dodge == time {
+    @stop(
+      task,
+      Yield { level, ran: turn_used + time, turn_left: turn_left - time, wait: 0 },
+      observe,
+    )
+  } else if outcome is not :turn_goes_on {
+    @send_to_back(task)
+  }
+}
+
+// Gives the task some time, and charges it for that. If it drops, the caller has to move it.
+fn Machine.compute<E>(
+  edit self,
+  task: TaskId,
+  time: Span,
+  observe: fn(Time, Event) fails E,
+) -> Outcome {
+  proved require @is_sound() and @queues.pick() == task and @now + time <= @next_interrupt()
+  claim if succeeds { @is_sound_but_for(task) and @queues.pick() == task }
+  claim if succeeds and result is :turn_goes_on { @is_sound() }
+
+  var account = @ledger.get(task)
+  level = account.level
+  outcome = account.charge(@levels, time)
+  @ledger.set(task, account)
+  @audit.report(@now, :ran(task, level, time), observe)
   @now = times.add(@now, time)
   @progress[task].run_left -= time
-
-  outcome = account.charge(@levels, time)
   match outcome {
     :turn_goes_on => {}
-    :turn_ended => observe(@now, :turn_ended(task))
-    :dropped => observe(@now, :dropped(task, account.level))
+    :turn_ended => @audit.report(@now, :turn_ended(task), observe)
+    :dropped => @audit.report(@now, :dropped(task, account.level), observe)
   }
 
-  is_burst_over = @progress[task].run_left == 0
-  if is_burst_over or until_dodge == time {
-    account.give_up_turn()
-    @queues.remove_picked()
-    next_wait: Time? = if is_burst_over { @progress[task].next_burst(@tasks[task]) } else { 0 }
-    if next_wait is some(wait) {
-      @sleepers.push(Sleeper { wakes_at: times.add(@now, wait), task }, wakes_first)
-      details = Yield { level, ran: turn_used + time, turn_left: turn_left - time, wait }
-      observe(@now, :yielded(task, details))
-    } else {
-      observe(@now, :finished(task))
-    }
-  } else if outcome is not :turn_goes_on {
-    @queues.remove_picked()
-    @queues.push(account.level, task)
-  }
+  outcome
+}
 
+// Takes a task off the processor when its burst is over, or when it dodges. The first of those
+// supplies the yield's `wait`.
+fn Machine.stop<E>(edit self, task: TaskId, details: Yield, observe: fn(Time, Event) fails E) {
+  proved require @is_sound_but_for(task) and @queues.pick() == task
+  claim if succeeds { @is_sound() }
+
+  var account = @ledger.get(task)
+  account.give_up_turn()
   @ledger.set(task, account)
+  @queues.remove_picked()
+  is_burst_over = @progress[task].run_left == 0
+  next_wait: Time? = if is_burst_over { @progress[task].next_burst(@tasks[task]) } else { 0 }
+  if next_wait is some(wait) {
+    @sleepers.push(Sleeper { wakes_at: times.add(@now, wait), task }, wakes_first)
+    @audit.report(@now, :yielded(task, Yield { ..details, wait }), observe)
+  } else {
+    @audit.report(@now, :finished(task), observe)
+  }
+}
+
+// Moves the task that was picked to the back of its account's level.
+fn Machine.send_to_back(edit self, task: TaskId) {
+  proved require @is_sound_but_for(task) and @queues.pick() == task
+  claim @is_sound()
+  claim every other: TaskId {
+    (@queues.level_of(other) is none) == ((old @queues).level_of(other) is none)
+  }
+
+  @queues.remove_picked()
+  @queues.push(@ledger.get(task).level, task)
 }
 
 // Returns none for an honest task, and for a turn that's too short to dodge the end of.

@@ -9,20 +9,36 @@ import ./simulation { Event }
 import ./times { Time }
 import ./workload { Task }
 
+// A task that's running counts as ready.
+pub spec type State = asleep_until(Int) | ready | finished
+
 // What the events have said about one task.
 pub spec data Record {
+  state: State,
   level: Int,
   used: Int,  // All that it has run since the last boost, on any level and in any pieces.
 }
 
-pub spec data Books { policy: Policy, records: List<Record>, last_boost: Int }
+pub spec data Books {
+  policy: Policy,
+  records: List<Record>,
+  last_boost: Int,
+  last_task: TaskId?,
+  free_at: Int,  // When the processor is next free to switch to a task, or to run one.
+}
 
 pub type Audit { pub readonly books: ProofOnly<Books> }
 
 pub fn Audit.new(tasks: [Task], policy: Policy) -> Audit {
   Audit {
     books: proof_only(
-      Books { policy, records: tasks.map(_ => Record { level: 0, used: 0 }), last_boost: 0 }
+      Books {
+        policy,
+        records: tasks.map(task => Record { state: :asleep_until(task.start), level: 0, used: 0 }),
+        last_boost: 0,
+        last_task: none,
+        free_at: 0,
+      }
     ),
   }
 }
@@ -36,32 +52,90 @@ pub fn Audit.report<E>(edit self, at: Time, event: Event, observe: fn(Time, Even
 
 spec fn Books.allow(self, at: Int, event: Event) -> Bool {
   // Once a task has used up an allowance, nothing else can happen until it has dropped.
-  (event is :dropped(_, _) or @are_levels_earned()) and match event {
-    :woke(task, level) => @records.get(task) is some(record) and level == record.level
-    :ran(task, level, time) => @records.get(task) is some(record)
-      and level == record.level
-      and @is_earned(level, record.used + time - 1)
-      and @last_boost <= at
-      and at + time <= @next_boost()
-    :dropped(task, level) => @records.get(task) is some(record)
-      and level == record.level + 1
-      and @is_earned(level, record.used)
-    :boosted => at >= @next_boost() and at % @policy.settings.boost_period == 0
-    :switched(_) | :turn_ended(_) | :yielded(_, _) | :finished(_) => true
+  if event is not :dropped(_, _) and not @are_levels_earned() { return false }
+  match event {
+    :woke(task, level) => @may_wake(at, task, level)
+    :switched(task) => @is_next(at, task) and @last_task != task
+    :ran(task, level, time) => @is_next(at, task) and @may_run(at, task, level, time)
+    :dropped(task, level) => @has_just_run(at, task) and @may_drop(task, level)
+    :turn_ended(task) | :yielded(task, _) | :finished(task) => @has_just_run(at, task)
+    :boosted =>
+      at >= @next_boost() and at % @policy.settings.boost_period == 0 and @is_never_idle_before(at)
+  }
+}
+
+// A task wakes just when it asked to, and on the level that it has earned.
+spec fn Books.may_wake(self, at: Int, task: TaskId, level: Int) -> Bool {
+  record = @records.get(task) else return false
+  record.state == :asleep_until(at)
+    and level == record.level
+    and @last_boost <= at < @next_boost()
+    and @none_wakes_before(at)
+    and @is_never_idle_before(at)
+}
+
+// The processor goes at once to a ready task, and none that's ready or due is on a higher level.
+spec fn Books.is_next(self, at: Int, task: TaskId) -> Bool {
+  record = @records.get(task) else return false
+  record.state is :ready
+    and at == @free_at
+    and @last_boost <= at < @next_boost()
+    and @none_wakes_before(at + 1)
+    and every other in @records { other.state is not :ready or record.level <= other.level }
+}
+
+// A run never goes past the end of the level's allowance, a boost or another task's wake-up.
+spec fn Books.may_run(self, at: Int, task: TaskId, level: Int, time: Int) -> Bool {
+  record = @records.get(task) else return false
+  @last_task == task
+    and level == record.level
+    and @is_earned(level, record.used + time - 1)
+    and at + time <= @next_boost()
+    and @none_wakes_before(at + time)
+}
+
+spec fn Books.may_drop(self, task: TaskId, level: Int) -> Bool {
+  record = @records.get(task) else return false
+  level == record.level + 1 and @is_earned(level, record.used)
+}
+
+spec fn Books.has_just_run(self, at: Int, task: TaskId) -> Bool {
+  record = @records.get(task) else return false
+  record.state is :ready and @last_task == task and at == @free_at
+}
+
+// Time only passes with nothing running if no task is ready.
+spec fn Books.is_never_idle_before(self, at: Int) -> Bool {
+  at <= @free_at or every record in @records { record.state is not :ready }
+}
+
+pub spec fn Books.none_wakes_before(self, moment: Int) -> Bool {
+  every record in @records {
+    if record.state is :asleep_until(wakes_at) { moment <= wakes_at }
   }
 }
 
 spec fn Books.after(self, at: Int, event: Event) -> Books {
   match event {
-    :ran(task, _, time) =>
-      @with_record(task, record => Record { ..record, used: record.used + time })
+    :woke(task, _) => Books {
+      ..@with_record(task, record => Record { ..record, state: :ready }),
+      free_at: max(@free_at, at),
+    }
+    :switched(task) => Books { ..self, last_task: task, free_at: at + @policy.settings.switch_cost }
+    :ran(task, _, time) => Books {
+      ..@with_record(task, record => Record { ..record, used: record.used + time }),
+      free_at: at + time,
+    }
+    :turn_ended(_) => self
     :dropped(task, level) => @with_record(task, record => Record { ..record, level })
+    :yielded(task, details) =>
+      @with_record(task, record => Record { ..record, state: :asleep_until(at + details.wait) })
+    :finished(task) => @with_record(task, record => Record { ..record, state: :finished })
     :boosted => Books {
       ..self,
       records: @records.map(record => Record { ..record, level: 0, used: 0 }),
       last_boost: at,
     }
-    :woke(_, _) | :switched(_) | :turn_ended(_) | :yielded(_, _) | :finished(_) => self
   }
 }
 

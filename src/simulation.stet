@@ -97,25 +97,43 @@ fn wakes_first(a: Sleeper, b: Sleeper) -> Bool { (a.wakes_at, a.task) < (b.wakes
 // Takes the wake-ups and boosts that are due, in order. Some may have come during a switch.
 fn Machine.catch_up<E>(edit self, observe: fn(Time, Event) fails E) {
   proved require @is_sound()
-  claim if succeeds { @is_sound() }
+  claim if succeeds { @is_sound() and @is_caught_up() }
 
   while @sleepers.peek() is some(Sleeper { wakes_at, task }) and wakes_at <= @now {
     invariant @is_sound()
 
+    proof sleep_lasts_until(self, wakes_at)
     @boost_if_due(wakes_at, observe)
-    @sleepers.pop(wakes_first)
-    level = @ledger.get(task).level
-    @queues.push(level, task)
-    @audit.report(wakes_at, :woke(task, level), observe)
+    @wake(task, wakes_at, observe)
   }
 
+  proof sleep_lasts_until(self, @now + 1)
   @boost_if_due(@now, observe)
 }
 
-fn Machine.boost_if_due<E>(edit self, moment: Time, observe: fn(Time, Event) fails E) {
-  proved require @is_sound() and moment <= @now
+// Moves the first of the sleepers to the queue for its level.
+fn Machine.wake<E>(edit self, task: TaskId, wakes_at: Time, observe: fn(Time, Event) fails E) {
+  proved require @is_sound()
+    and @sleepers.size > 0
+    and @sleepers.items()[0] == Sleeper { wakes_at, task }
+  proved require wakes_at <= @now and wakes_at < @next_boost
   claim if succeeds { @is_sound() }
-  claim identical(@sleepers, old @sleepers)
+
+  proof sleep_lasts_until(self, wakes_at)
+  proof pick_comes_first(self)
+  level = @ledger.get(task).level
+  @audit.report(wakes_at, :woke(task, level), observe)
+  @sleepers.pop(wakes_first)
+  proof only_one_leaves((old @sleepers).items(), @sleepers.items(), Sleeper { wakes_at, task })
+  prove (old self).is_in_one_place(task) and (old self).is_on_the_books(task)
+  prove every sleeper in @sleepers.items() { sleeper.task != task }
+  @queues.push(level, task)
+}
+
+fn Machine.boost_if_due<E>(edit self, moment: Time, observe: fn(Time, Event) fails E) {
+  proved require @is_sound() and moment <= @now and @none_wakes_before(moment)
+  claim if succeeds { @is_sound() and moment < @next_boost }
+  claim identical(@sleepers, old @sleepers) and @now == old @now
 
   // A boost gives every task a new account, and leaves each queued one in the top queue.
   claim if moment >= old @next_boost {
@@ -129,6 +147,7 @@ fn Machine.boost_if_due<E>(edit self, moment: Time, observe: fn(Time, Event) fai
   }
 
   if moment < @next_boost { return }
+  proof pick_comes_first(self)
 
   // A boost gives every task a new turn. One that's in the middle of its turn goes to the back of
   // its queue first, or with frequent boosts it would keep the processor for good.
@@ -143,9 +162,11 @@ fn Machine.boost_if_due<E>(edit self, moment: Time, observe: fn(Time, Event) fai
 
 // A switch can't be interrupted, but another task may come first by the time that it's done.
 fn Machine.switch_to<E>(edit self, task: TaskId, observe: fn(Time, Event) fails E) {
-  proved require @is_sound()
+  proved require @is_sound() and @is_caught_up() and @queues.pick() == task and @last_task != task
   claim if succeeds { @is_sound() }
 
+  proof sleep_lasts_until(self, @now + 1)
+  proof pick_comes_first(self)
   @audit.report(@now, :switched(task), observe)
   @now = times.add(@now, @settings.switch_cost)
   @last_task = task
@@ -153,7 +174,7 @@ fn Machine.switch_to<E>(edit self, task: TaskId, observe: fn(Time, Event) fails 
 
 // Runs the task that was picked until it stops, or until something happens that may preempt it.
 fn Machine.run_task<E>(edit self, task: TaskId, observe: fn(Time, Event) fails E) {
-  proved require @is_sound() and @queues.pick() == task
+  proved require @is_sound() and @is_running(task)
   claim if succeeds { @is_sound() }
 
   account = @ledger.get(task)
@@ -180,10 +201,12 @@ fn Machine.compute<E>(
   time: Span,
   observe: fn(Time, Event) fails E,
 ) -> Outcome {
-  proved require @is_sound() and @queues.pick() == task and @now + time <= @next_interrupt()
-  claim if succeeds { @is_sound_but_for(task) and @queues.pick() == task }
+  proved require @is_sound() and @is_running(task) and @now + time <= @next_interrupt()
+  claim if succeeds { @is_sound_but_for(task) and @is_running(task) }
   claim if succeeds and result is :turn_goes_on { @is_sound() }
 
+  proof sleep_lasts_until(self, @now + time)
+  proof pick_comes_first(self)
   var account = @ledger.get(task)
   level = account.level
   outcome = account.charge(@levels, time)
@@ -203,7 +226,7 @@ fn Machine.compute<E>(
 // Takes a task off the processor when its burst is over, or when it dodges. The first of those
 // supplies the yield's `wait`.
 fn Machine.stop<E>(edit self, task: TaskId, details: Yield, observe: fn(Time, Event) fails E) {
-  proved require @is_sound_but_for(task) and @queues.pick() == task
+  proved require @is_sound_but_for(task) and @is_running(task)
   claim if succeeds { @is_sound() }
 
   var account = @ledger.get(task)

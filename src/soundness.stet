@@ -6,11 +6,13 @@ spec fn Machine.is_sound(self) -> Bool { @is_sound_but_for(none) }
 
 // The running task may have dropped, and not yet have left its old queue.
 spec fn Machine.is_sound_but_for(self, running: TaskId?) -> Bool {
-  @progress.size == @tasks.size
+  @tasks.size <= 1 << 32
+    and @progress.size == @tasks.size
     and @ledger.task_count() == @tasks.size
     and @queues.room() == @tasks.size
     and @agrees_with_books()
-    and (every sleeper in @sleepers.items() { sleeper.task < @tasks.size })
+    and @are_sleepers_on_the_books()
+    and is_heap(@sleepers.items(), wakes_first)
     and (every task: TaskId {
       if task < @tasks.size { @is_in_one_place(task) }
     })
@@ -46,13 +48,95 @@ spec fn Machine.agrees_with_books(self) -> Bool {
     and books.next_boost() == @next_boost
     and @next_boost % @settings.boost_period == 0
     and books.are_levels_earned()
+    and books.last_task == @last_task
+    and (books.free_at == @now or (books.free_at < @now and @has_skipped_to_wake_up()))
 }
+
+spec fn Machine.has_skipped_to_wake_up(self) -> Bool {
+  @queues.pick() is none and @sleepers.size > 0 and @sleepers.items()[0].wakes_at == @now
+}
+
+spec fn Machine.are_sleepers_on_the_books(self) -> Bool {
+  every sleeper in @sleepers.items() {
+    sleeper.task < @tasks.size
+      and @audit.books.records[sleeper.task].state == :asleep_until(sleeper.wakes_at)
+      and @audit.books.last_boost <= sleeper.wakes_at
+  }
+}
+
+spec fn Machine.none_wakes_before(self, moment: Int) -> Bool {
+  every sleeper in @sleepers.items() { moment <= sleeper.wakes_at }
+}
+
+spec fn Machine.is_running(self, task: TaskId) -> Bool {
+  @queues.pick() == task and @last_task == task
+}
+
+// No wake-up or boost is due.
+spec fn Machine.is_caught_up(self) -> Bool { @now < @next_boost and @none_wakes_before(@now + 1) }
 
 // On the bottom level the account's `used` starts again, and the record's doesn't.
 spec fn Machine.is_on_the_books(self, task: TaskId) -> Bool {
   record = @audit.books.records[task]
   account = @ledger.get(task)
-  record.level == account.level
+  (record.state is :ready) == (@queues.level_of(task) is not none)
+    and (record.state is :finished) == (@progress[task].passes_left == 0)
+    and record.level == account.level
     and (account.level == @levels.size - 1
       or record.used == allowances_above(@audit.books.policy, account.level) + account.used)
+}
+
+proof fn only_one_leaves(before: [Sleeper], after: [Sleeper], gone: Sleeper) {
+  require is_permutation(after + [gone], before)
+  claim every task: TaskId {
+    times_asleep(before, task) == times_asleep(after, task) + Int(task == gone.task)
+  }
+}
+
+proof fn top_wakes_first(sleepers: [Sleeper], at: Int) {
+  require is_heap(sleepers, wakes_first), 0 <= at < sleepers.size
+  claim sleepers[0].wakes_at <= sleepers[at].wakes_at
+  decreases at
+
+  if at > 0 { top_wakes_first(sleepers, (at - 1) / 2) }
+}
+
+// The top of the heap speaks for every task that's asleep on the books.
+proof fn sleep_lasts_until(machine: Machine, moment: Int) {
+  require machine.is_sound()
+  require machine.sleepers.size == 0 or moment <= machine.sleepers.items()[0].wakes_at
+  claim machine.none_wakes_before(moment)
+  claim machine.audit.books.none_wakes_before(moment)
+
+  sleepers = machine.sleepers.items()
+  prove every at in 0..sleepers.size { moment <= sleepers[at].wakes_at } by {
+    top_wakes_first(sleepers, at)
+  }
+
+  prove every id, record in machine.audit.books.records {
+    if record.state is :asleep_until(wakes_at) { moment <= wakes_at }
+  } by {
+    prove machine.is_in_one_place(TaskId(id)) and machine.is_on_the_books(TaskId(id))
+    prove times_asleep(sleepers, TaskId(id)) == 1
+  }
+}
+
+// The queues speak for every task that's ready on the books.
+proof fn pick_comes_first(machine: Machine) {
+  require machine.is_sound()
+  claim every record in machine.audit.books.records {
+    if record.state is :ready {
+      machine.queues.pick() is some(task)
+        and machine.audit.books.records[task].level <= record.level
+    }
+  }
+
+  prove every id, record in machine.audit.books.records {
+    if record.state is :ready {
+      machine.queues.pick() is some(task)
+        and machine.audit.books.records[task].level <= record.level
+    }
+  } by {
+    prove machine.is_in_right_queue(TaskId(id)) and machine.is_on_the_books(TaskId(id))
+  }
 }

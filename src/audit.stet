@@ -17,6 +17,7 @@ pub spec data Record {
   state: State,
   level: Int,
   used: Int,  // All that it has run since the last boost, on any level and in any pieces.
+  owed: Int,  // The processor time that it asked for, and hasn't had yet.
 }
 
 pub spec data Books {
@@ -34,7 +35,12 @@ pub fn Audit.new(tasks: [Task], policy: Policy) -> Audit {
     books: proof_only(
       Books {
         policy,
-        records: tasks.map(task => Record { state: :asleep_until(task.start), level: 0, used: 0 }),
+        records: tasks.map(task => Record {
+          state: :asleep_until(task.start),
+          level: 0,
+          used: 0,
+          owed: asked_for(task),
+        }),
         last_boost: 0,
         last_task: none,
         free_at: 0,
@@ -50,6 +56,15 @@ pub fn Audit.report<E>(edit self, at: Time, event: Event, observe: fn(Time, Even
   observe(at, event)
 }
 
+// Only a simulation in which every task has finished can close its books.
+pub fn Audit.close(self) {
+  proved require @books.are_settled()
+}
+
+pub spec fn Books.are_settled(self) -> Bool {
+  every record in @records { record.state is :finished and record.owed == 0 }
+}
+
 spec fn Books.allow(self, at: Int, event: Event) -> Bool {
   // Once a task has used up an allowance, nothing else can happen until it has dropped.
   if event is not :dropped(_, _) and not @are_levels_earned() { return false }
@@ -58,7 +73,9 @@ spec fn Books.allow(self, at: Int, event: Event) -> Bool {
     :switched(task) => @is_next(at, task) and @last_task != task
     :ran(task, level, time) => @is_next(at, task) and @may_run(at, task, level, time)
     :dropped(task, level) => @has_just_run(at, task) and @may_drop(task, level)
-    :turn_ended(task) | :yielded(task, _) | :finished(task) => @has_just_run(at, task)
+    :turn_ended(task) => @has_just_run(at, task)
+    :yielded(task, _) => @has_just_run(at, task) and @records[task].owed > 0
+    :finished(task) => @has_just_run(at, task) and @records[task].owed == 0
     :boosted =>
       at >= @next_boost() and at % @policy.settings.boost_period == 0 and @is_never_idle_before(at)
   }
@@ -84,11 +101,12 @@ spec fn Books.is_next(self, at: Int, task: TaskId) -> Bool {
     and every other in @records { other.state is not :ready or record.level <= other.level }
 }
 
-// A run never goes past the end of the level's allowance, a boost or another task's wake-up.
+// A run never goes past what the task is owed, the end of its allowance, a boost or a wake-up.
 spec fn Books.may_run(self, at: Int, task: TaskId, level: Int, time: Int) -> Bool {
   record = @records.get(task) else return false
   @last_task == task
     and level == record.level
+    and time <= record.owed
     and @is_earned(level, record.used + time - 1)
     and at + time <= @next_boost()
     and @none_wakes_before(at + time)
@@ -123,7 +141,11 @@ spec fn Books.after(self, at: Int, event: Event) -> Books {
     }
     :switched(task) => Books { ..self, last_task: task, free_at: at + @policy.settings.switch_cost }
     :ran(task, _, time) => Books {
-      ..@with_record(task, record => Record { ..record, used: record.used + time }),
+      ..@with_record(task, record => Record {
+        ..record,
+        used: record.used + time,
+        owed: record.owed - time,
+      }),
       free_at: at + time,
     }
     :turn_ended(_) => self
@@ -163,3 +185,5 @@ pub spec fn allowances_above(policy: Policy, level: Int) -> Int {
   allowances_above(policy, level - 1)
     + policy.slices[level - 1] * policy.settings.slices_per_allowance
 }
+
+spec fn asked_for(task: Task) -> Int { task.repeat * task.bursts.sum(burst => burst.run) }

@@ -9,7 +9,7 @@ import ./audit { Audit, allowances_above }
 import ./policy { Policy, Settings }
 import ./queues { Level, Queues, TaskId }
 import ./times { Span, Time }
-import ./workload { Task, Workload }
+import ./workload { Burst, Task, Workload }
 
 // `switched` and `ran` are reported at the moment when they begin.
 pub type Event =
@@ -51,12 +51,18 @@ pub fn run<E>(tasks: Workload, policy: Policy, observe: fn(Time, Event) fails E)
     audited == tasks and under == policy and not Audit.new called
   }
 
+  claim if succeeds { Audit.close called }
+
   var machine = Machine.new(tasks, policy)
   loop {
     invariant machine.is_sound()
 
     if machine.queues.pick() is none {
-      next = machine.sleepers.peek() else return
+      next = machine.sleepers.peek() else {
+        proof all_have_finished(machine)
+        return machine.audit.close()
+      }
+
       machine.now = max(machine.now, next.wakes_at)
     }
 
@@ -202,6 +208,7 @@ fn Machine.compute<E>(
   observe: fn(Time, Event) fails E,
 ) -> Outcome {
   proved require @is_sound() and @is_running(task) and @now + time <= @next_interrupt()
+  proved require time <= @progress[task].run_left
   claim if succeeds { @is_sound_but_for(task) and @is_running(task) }
   claim if succeeds and result is :turn_goes_on { @is_sound() }
 
@@ -229,6 +236,8 @@ fn Machine.stop<E>(edit self, task: TaskId, details: Yield, observe: fn(Time, Ev
   proved require @is_sound_but_for(task) and @is_running(task)
   claim if succeeds { @is_sound() }
 
+  prove @is_in_one_place(task) and @is_on_the_books(task) and @is_owed_the_rest(task)
+  prove every sleeper in @sleepers.items() { sleeper.task != task }
   var account = @ledger.get(task)
   account.give_up_turn()
   @ledger.set(task, account)
@@ -240,6 +249,25 @@ fn Machine.stop<E>(edit self, task: TaskId, details: Yield, observe: fn(Time, Ev
     @audit.report(@now, :yielded(task, Yield { ..details, wait }), observe)
   } else {
     @audit.report(@now, :finished(task), observe)
+  }
+
+  prove @agrees_with_books()
+  prove @are_sleepers_on_the_books()
+  prove is_heap(@sleepers.items(), wakes_first)
+  prove every other: TaskId {
+    if other < @tasks.size { @is_in_one_place(other) }
+  }
+
+  prove every other: TaskId {
+    if other < @tasks.size { @is_on_the_books(other) }
+  }
+
+  prove every other: TaskId {
+    if other < @tasks.size { @is_owed_the_rest(other) }
+  }
+
+  prove every other: TaskId {
+    if other < @tasks.size { @is_in_right_queue(other) }
   }
 }
 
@@ -264,6 +292,11 @@ fn Machine.next_interrupt(self) -> Int {
 
 // Moves on from a burst whose run is over. Returns its wait, or none if the task has finished.
 fn Progress.next_burst(edit self, task: Task) -> Time? {
+  proved require @is_within(task) and @passes_left > 0 and @run_left == 0
+  claim @is_within(task)
+  claim (result is none) == (@passes_left == 0) and (result is none) == (@run_left == 0)
+  claim @run_left + @later_runs(task) == (old self).later_runs(task)
+
   wait = task.bursts[@burst].wait
   @burst += 1
   if @burst == task.bursts.size {

@@ -19,9 +19,37 @@ spec fn Machine.is_sound_but_for(self, running: TaskId?) -> Bool {
     and (every task: TaskId {
       if task < @tasks.size { @is_on_the_books(task) }
     })
+    and (every task: TaskId {
+      if task < @tasks.size { @is_owed_the_rest(task) }
+    })
     and every task: TaskId {
       if task < @tasks.size and running != task { @is_in_right_queue(task) }
     }
+}
+
+// What's left of the task's bursts is what the books say that it's owed.
+spec fn Machine.is_owed_the_rest(self, task: TaskId) -> Bool {
+  @progress[task].is_within(@tasks[task])
+    and @audit.books.records[task].owed
+      == @progress[task].run_left + @progress[task].later_runs(@tasks[task])
+}
+
+spec fn Progress.is_within(self, task: Task) -> Bool {
+  @burst < task.bursts.size and @passes_left >= 0 and (@passes_left > 0 or @run_left == 0)
+}
+
+// The total of the runs that come after the current one.
+spec fn Progress.later_runs(self, task: Task) -> Int {
+  claim result >= 0
+
+  if @passes_left <= 0 or @burst >= task.bursts.size { return 0 }
+  total_run(task.bursts[@burst + 1..]) + (@passes_left - 1) * total_run(task.bursts)
+}
+
+spec fn total_run(bursts: [Burst]) -> Int {
+  claim result >= 0
+
+  bursts.sum(burst => burst.run)
 }
 
 // A task is queued, asleep or finished, and only one of those.
@@ -138,5 +166,19 @@ proof fn pick_comes_first(machine: Machine) {
     }
   } by {
     prove machine.is_in_right_queue(TaskId(id)) and machine.is_on_the_books(TaskId(id))
+  }
+}
+
+proof fn all_have_finished(machine: Machine) {
+  require machine.is_sound(), machine.queues.pick() is none, machine.sleepers.size == 0
+  claim machine.audit.books.are_settled()
+
+  prove every id, record in machine.audit.books.records {
+    record.state is :finished and record.owed == 0
+  } by {
+    task = TaskId(id)
+    prove machine.is_in_one_place(task)
+      and machine.is_on_the_books(task)
+      and machine.is_owed_the_rest(task)
   }
 }

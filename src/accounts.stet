@@ -81,6 +81,16 @@ pub fn Ledger.set(edit self, task: TaskId, account: Account) {
   @entries[task] = Entry { account, boosts: @boosts }
 }
 
+pub fn Ledger.give_up_turn(edit self, task: TaskId) {
+  claim @entries.size == old @entries.size
+  claim @get(task) == Account { ..(old self).get(task), turn_used: 0 }
+  claim every other: TaskId {
+    if other != task and other < @entries.size { @get(other) == (old self).get(other) }
+  }
+
+  @entries[task].account.give_up_turn()
+}
+
 pub fn Ledger.boost(edit self) {
   // Every task is at the top, with its whole allowance.
   claim @entries.size == old @entries.size

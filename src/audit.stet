@@ -49,7 +49,7 @@ pub fn Audit.new(tasks: [Task], policy: Policy) -> Audit {
   }
 }
 
-pub fn Audit.report<E>(edit self, at: Time, event: Event, observe: fn(Time, Event) fails E) {
+pub inline fn Audit.report<E>(edit self, at: Time, event: Event, observe: fn(Time, Event) fails E) {
   proved require @books.allow(at, event)
 
   @books = proof_only(@books.after(at, event))

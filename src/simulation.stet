@@ -118,7 +118,12 @@ fn Machine.catch_up<E>(edit self, observe: fn(Time, Event) fails E) {
 }
 
 // Moves the first of the sleepers to the queue for its level.
-fn Machine.wake<E>(edit self, task: TaskId, wakes_at: Time, observe: fn(Time, Event) fails E) {
+inline fn Machine.wake<E>(
+  edit self,
+  task: TaskId,
+  wakes_at: Time,
+  observe: fn(Time, Event) fails E,
+) {
   proved require @is_sound()
     and @sleepers.size > 0
     and @sleepers.items()[0] == Sleeper { wakes_at, task }
@@ -179,7 +184,7 @@ fn Machine.switch_to<E>(edit self, task: TaskId, observe: fn(Time, Event) fails 
 }
 
 // Runs the task that was picked until it stops, or until something happens that may preempt it.
-fn Machine.run_task<E>(edit self, task: TaskId, observe: fn(Time, Event) fails E) {
+inline fn Machine.run_task<E>(edit self, task: TaskId, observe: fn(Time, Event) fails E) {
   proved require @is_sound() and @is_running(task)
   claim if succeeds { @is_sound() }
 
@@ -201,7 +206,7 @@ fn Machine.run_task<E>(edit self, task: TaskId, observe: fn(Time, Event) fails E
 }
 
 // Gives the task some time, and charges it for that. If it drops, the caller has to move it.
-fn Machine.compute<E>(
+inline fn Machine.compute<E>(
   edit self,
   task: TaskId,
   time: Span,
@@ -232,15 +237,18 @@ fn Machine.compute<E>(
 
 // Takes a task off the processor when its burst is over, or when it dodges. The first of those
 // supplies the yield's `wait`.
-fn Machine.stop<E>(edit self, task: TaskId, details: Yield, observe: fn(Time, Event) fails E) {
+inline fn Machine.stop<E>(
+  edit self,
+  task: TaskId,
+  details: Yield,
+  observe: fn(Time, Event) fails E,
+) {
   proved require @is_sound_but_for(task) and @is_running(task)
   claim if succeeds { @is_sound() }
 
   prove @is_in_one_place(task) and @is_on_the_books(task) and @is_owed_the_rest(task)
   prove every sleeper in @sleepers.items() { sleeper.task != task }
-  var account = @ledger.get(task)
-  account.give_up_turn()
-  @ledger.set(task, account)
+  @ledger.give_up_turn(task)
   @queues.remove_picked()
   is_burst_over = @progress[task].run_left == 0
   next_wait: Time? = if is_burst_over { @progress[task].next_burst(@tasks[task]) } else { 0 }
@@ -272,7 +280,7 @@ fn Machine.stop<E>(edit self, task: TaskId, details: Yield, observe: fn(Time, Ev
 }
 
 // Moves the task that was picked to the back of its account's level.
-fn Machine.send_to_back(edit self, task: TaskId) {
+inline fn Machine.send_to_back(edit self, task: TaskId) {
   proved require @is_sound_but_for(task) and @queues.pick() == task
   claim @is_sound()
   claim every other: TaskId {

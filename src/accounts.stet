@@ -100,28 +100,3 @@ pub fn Ledger.boost(edit self) {
 
   @boosts += 1
 }
-
-pub data Piece { time: Span, yields: Bool }
-
-// This is only here for its claim: however a task cuts up its work, and whenever it yields, only
-// the total decides whether it drops.
-pub fn level_after(levels: [Limits], level: Level, pieces: [Piece]) -> Level {
-  require level + 1 < levels.size
-  proved require pieces.sum(piece => piece.time) <= levels[level].allowance
-  claim result
-    == if pieces.sum(piece => piece.time) == levels[level].allowance { level + 1 } else { level }
-
-  var account = Account { level }
-  for at, piece in pieces {
-    invariant if pieces[..at].sum(each => each.time) == levels[level].allowance {
-      account.level == level + 1
-    } else {
-      account.level == level and account.used == pieces[..at].sum(each => each.time)
-    }
-
-    _ = account.charge(levels, piece.time)
-    if piece.yields { account.give_up_turn() }
-  }
-
-  account.level
-}

@@ -26,12 +26,21 @@ pub fn watch(tasks: Workload, policy: Policy) -> List<Signs> {
 }
 
 fn Signs.add(edit self, details: Yield) {
+  // A yield counts once, and only on its own level.
+  spec before = (old self).on(details.level)
+  claim @on(details.level).yields == before.yields + 1
+    and @on(details.level).late == before.late + Int(is_late(details))
+    and @on(details.level).dodges == before.dodges + Int(is_dodge(details))
+  claim every level: Level { level == details.level or @on(level) == (old self).on(level) }
+
   @by_level.grow_to(details.level + 1, Tally {})
   edit tally = @by_level[details.level]
   tally.yields += 1
   tally.late += Int(is_late(details))
   tally.dodges += Int(is_dodge(details))
 }
+
+spec fn Signs.on(self, level: Int) -> Tally { @by_level.get(level) else Tally {} }
 
 pub fn Signs.total(self) -> Tally {
   Tally {
@@ -42,6 +51,12 @@ pub fn Signs.total(self) -> Tally {
 }
 
 pub fn Signs.suspect_levels(self) -> List<Level> {
+  // These are the levels with at least five dodges, where those are at least half of the yields.
+  claim every level: Level {
+    result.has(level)
+      == (@on(level).dodges >= 5 and @on(level).dodges >= @on(level).yields - @on(level).dodges)
+  }
+
   var levels = List<Level>()
   for level, tally in @by_level {
     if is_suspect(tally) { levels.push(level) }
@@ -63,6 +78,10 @@ fn is_late(details: Yield) -> Bool {
 fn is_dodge(details: Yield) -> Bool {
   // A task that waits for as long as it ran is never held to be cheating.
   claim if details.wait >= details.ran { not result }
+
+  // Nor is one that uses its whole turn. Any other late yield is a dodge.
+  claim if details.turn_left == 0 { not result }
+  claim if details.wait < details.ran { result == is_late(details) }
 
   is_late(details) and details.wait < details.ran
 }

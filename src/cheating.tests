@@ -1,6 +1,7 @@
 import random
 import ./policy { Settings }
 import ./samples { SmallPolicy, SmallWorkload }
+import ./workload { Burst, Task }
 
 const textbook = Policy {
   slices: [10_000, 20_000, 40_000],
@@ -46,6 +47,47 @@ test "the same behavior gives the same signs, however it's written" {
 
   signs = watch(workload.parse("a: run 990us, dodge 1us\nb: run 99us, repeat 10"), policy)
   expect signs[0] == signs[1] and signs[0].suspect_levels() == [0]
+}
+
+// Writes out what each task did as plain bursts, under another name, with no `dodge` or `repeat`.
+fn as_plain_bursts(tasks: Workload, policy: Policy) -> Workload {
+  var bursts = List.filled(tasks.size, List<Burst>()), computed = List.filled(tasks.size, 0)
+  simulation.run(tasks, policy, (_, event) => match event {
+    :ran(task, _, time) => computed[task] += time
+    :yielded(task, details) =>
+      bursts[task].push(Burst { run: replace(edit computed[task], 0), wait: details.wait })
+    :finished(task) => bursts[task].push(Burst { run: computed[task] })
+    else => {}
+  })
+
+  List.filled_by(tasks.size, id => Task {
+    name: "plain{id}",
+    bursts: bursts[id],
+    start: tasks[id].start,
+  })
+}
+
+test "any workload has the same signs when its dodges are written out as bursts" (
+  small: SmallWorkload,
+  small_policy: SmallPolicy,
+) {
+  tasks = small.tasks()
+
+  // Only a turn of 10us or more has a last tenth.
+  var policy = small_policy.policy()
+  policy.slices = policy.slices.map(slice => slice + 9)
+  expect watch(as_plain_bursts(tasks, policy), policy) == watch(tasks, policy)
+}
+
+test "a cheater that's written out as bursts is still suspected on every level" {
+  tasks = workload.parse("a: run 5s, dodge 20us\nrival: run 5s")
+  signs = watch(as_plain_bursts(tasks, textbook), textbook)
+  expect signs == watch(tasks, textbook) and signs[0].suspect_levels() == [0, 1, 2]
+}
+
+test "a task that's written as a cheater, but never gets to dodge, shows no signs" {
+  expect signs_of("run 5s, dodge 40ms").total() == Tally {}
+  expect signs_of("run 1ms, repeat 9, dodge 20us").total() == Tally { yields: 8 }
 }
 
 test "the edges of each sign" {

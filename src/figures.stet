@@ -61,12 +61,16 @@ pub fn TaskFigures.mean_response(self) -> Int { Int(rounded_ratio(@total_respons
 
 // How many times longer the task's bursts took than they would have with no switches or rivals.
 pub fn TaskFigures.slowdown(self) -> Slowdown {
+  claim is_nearest(result, @active * 10_000, @computed)
+
   rounded_ratio(i128(@active) * no_slowdown, @computed)
 }
 
 // The score is the mean slowdown, and lower is better. Each task counts once, however often it
 // wakes, so a cheater can't steer the tuner toward itself by yielding more.
 pub fn Figures.score(self) -> Slowdown {
+  claim is_nearest(result, @tasks.sum(task => task.slowdown()), @tasks.size)
+
   rounded_ratio(@tasks.sum(task => task.slowdown()), @tasks.size)
 }
 
@@ -81,6 +85,11 @@ pub fn Figures.elapsed(self) -> Time {
 // Rounds to the nearest whole number, and a half upward.
 pub fn rounded_ratio(amount: i128, divisor: Int) -> i128 {
   require amount >= 0, divisor > 0
+  claim is_nearest(result, amount, divisor)
 
   (amount + divisor / 2) / divisor
+}
+
+spec fn is_nearest(whole: Int, amount: Int, divisor: Int) -> Bool {
+  (2 * whole - 1) * divisor <= 2 * amount < (2 * whole + 1) * divisor
 }

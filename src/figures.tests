@@ -1,5 +1,7 @@
+import ./model
 import ./policy { Settings }
 import ./samples { SmallPolicy, SmallWorkload }
+import ./simulation { Event }
 
 fn policy_with(switch_cost: Time) -> Policy {
   Policy {
@@ -70,6 +72,49 @@ test "each task's life is all accounted for" (small_workload: SmallWorkload, sma
   }
 
   expect figures.computed() + figures.switches() * small.switch_cost <= figures.elapsed()
+}
+
+// Works out one task's figures from the plain version's events, which have a `ran` for each
+// microsecond.
+fn plain_figures(events: [(Int, Event)], id: Int) -> TaskFigures {
+  var wakes = List<Int>(), ticks = List<Int>(), stops = List<Int>(), switches = 0, drops = 0
+  for (at, event) in events {
+    match event {
+      :woke(task, _) if task == id => wakes.push(at)
+      :ran(task, _, _) if task == id => ticks.push(at)
+      :yielded(task, _) | :finished(task) if task == id => stops.push(at)
+      :switched(task) if task == id => switches += 1
+      :dropped(task, _) if task == id => drops += 1
+      else => {}
+    }
+  }
+
+  responses = wakes.map(wake => ticks[ticks.partition_point(tick => tick < wake)] - wake)
+  TaskFigures {
+    computed: ticks.size,
+    active: stops.sum() - wakes.sum(),
+    responses: responses.size,
+    total_response: responses.sum(),
+    worst_response: responses.max() else panic("every task wakes"),
+    switches,
+    drops,
+    finished_at: ticks[ticks.size - 1] + 1,
+  }
+}
+
+test "the figures agree with the plain version's" (workload: SmallWorkload, small: SmallPolicy) {
+  tasks = workload.tasks()
+  policy = small.policy()
+  events = model.events(tasks, policy)
+  figures = measure(tasks, policy)
+  expect figures.tasks == List.filled_by(tasks.size, id => plain_figures(events, id))
+  expect figures.computed_by_level == List.filled_by(
+    policy.slices.size,
+    level => events.count(((_, event)) => event is :ran(_, ran_on, _) and ran_on == level),
+  )
+  expect figures.elapsed() == events[events.size - 1].0
+  expect figures.switches() == events.count(((_, event)) => event is :switched(_))
+  expect figures.score() >= no_slowdown
 }
 
 expect [14, 15, 16].map(amount => rounded_ratio(amount, 10)) == [1, 2, 2]

@@ -88,6 +88,14 @@ test "run exposes cheaters" with scenarios {
   })
 }
 
+test "yields, late ones and dodges each have their own column" with scenarios {
+  input = "mixed: run 5us, run 99us, wait 1s, run 99us, run 1us"
+  with_tool(() => {
+    output = run_command("run - --slices 100us --allowance 50", input: input).stdout
+    expect output.contains("\nmixed                   3     2       1  not suspected\n")
+  })
+}
+
 test "a workload that can't be run exits with 1" with scenarios {
   (input, message) = each(
     ("a: run 1ms\nb: run 5", "line 2: expected a time, such as 250us, 1.5ms or 2s"),

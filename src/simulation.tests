@@ -1,3 +1,4 @@
+import random
 import ./model
 import ./samples { SmallPolicy, SmallWorkload }
 import ./times { TooLong }
@@ -27,6 +28,70 @@ fn joined(events: [(Int, Event)]) -> List<(Int, Event)> {
 test "the simulation agrees with the plain version" (tasks: SmallWorkload, policy: SmallPolicy) {
   expect joined(events(tasks.tasks(), policy.policy()))
     == joined(model.events(tasks.tasks(), policy.policy()))
+}
+
+// The small workloads have at most six tasks and four levels.
+test "a crowd of tasks on 64 levels agrees with the plain version" {
+  var rng = random.new(each(0..3))
+  tasks = List.filled_by(24, id => Task {
+    name: "t{id}",
+    bursts: [
+      Burst { run: 1 + rng.below(if id % 4 == 0 { 200 } else { 20 }), wait: rng.below(300) },
+    ],
+    start: rng.below(400),
+    repeat: 2,
+    dodge: Span.of(rng.below(2)),
+  })
+
+  policy = policy_of(
+    List.filled_by(64, _ => 1 + rng.below(2)),
+    boost_period: 1100,
+    switch_cost: rng.below(2),
+  )
+  found = events(tasks, policy)
+  expect found.any(((_, event)) => event is :dropped(_, 63))
+  expect joined(found) == joined(model.events(tasks, policy))
+}
+
+// The plain version is too slow for long times, so they're compared with short ones.
+test "stretching every time stretches the run, and changes nothing else" (
+  workload: SmallWorkload,
+  small: SmallPolicy,
+) {
+  factor = each(1001, 1_000_003, 1 << 40)
+  tasks = workload.tasks()
+  policy = small.policy()
+  long_tasks = tasks.map(task => Task {
+    ..task,
+    bursts: task.bursts.map(burst => Burst { run: burst.run * factor, wait: burst.wait * factor }),
+    start: task.start * factor,
+    dodge: task.dodge.map(margin => margin * factor),
+  })
+
+  long_policy = Policy {
+    slices: policy.slices.map(slice => slice * factor),
+    settings: Settings {
+      ..policy.settings,
+      boost_period: policy.settings.boost_period * factor,
+      switch_cost: policy.settings.switch_cost * factor,
+    },
+  }
+
+  expect events(long_tasks, long_policy)
+    == events(tasks, policy).map(((at, event)) => (at * factor, stretched(event, factor)))
+}
+
+fn stretched(event: Event, factor: Int) -> Event {
+  match event {
+    :ran(task, level, time) => :ran(task, level, time * factor)
+    :yielded(task, Yield { level, ran, turn_left, wait }) => :yielded(task, Yield {
+      level,
+      ran: ran * factor,
+      turn_left: turn_left * factor,
+      wait: wait * factor,
+    })
+    else => event
+  }
 }
 
 fn policy_of(take slices: List<Span>, boost_period: Span = 1000, switch_cost: Time = 0) -> Policy {

@@ -17,6 +17,8 @@ pub data Signs { by_level: List<Tally> = [] }
 
 // Returns each task's signs.
 pub fn watch(tasks: Workload, policy: Policy) -> List<Signs> {
+  claim before simulation.run(simulated, under, _) { simulated == tasks and under == policy }
+
   var signs = List.filled(tasks.size, Signs {})
   simulation.run(tasks, policy, (_, event) => {
     if event is :yielded(task, details) { signs[task].add(details) }

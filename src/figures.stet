@@ -27,6 +27,8 @@ pub data Figures { tasks: List<TaskFigures>, computed_by_level: List<Int> }
 data LastWake { at: Time = 0, has_run: Bool = false }
 
 pub fn measure(workload: Workload, policy: Policy) -> Figures {
+  claim before simulation.run(simulated, under, _) { simulated == workload and under == policy }
+
   var tasks = List.filled(workload.size, TaskFigures {})
   var wakes = List.filled(workload.size, LastWake {})
   var computed_by_level = List.filled(policy.slices.size, 0)

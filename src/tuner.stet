@@ -139,9 +139,11 @@ fn try_table(tasks: Workload, settings: Settings, slices: Slices) -> Trial {
   Trial { slices, score: figures.measure(tasks, Policy { slices, settings }).score() }
 }
 
-// Whether running the trial's table again gives its score.
+// Whether running the trial's table again gives its score. It doesn't call `try_table`, or a slip
+// there would be in the claim too.
 spec fn is_repeatable(tasks: Workload, settings: Settings, trial: Trial) -> Bool {
-  try_table(tasks, settings, trial.slices) returns again and again == trial
+  figures.measure(tasks, Policy { slices: trial.slices, settings }) returns again
+    and again.score() == trial.score
 }
 
 // Returns 10ms, doubled at each level, or as near to that as the ladder goes.

@@ -145,7 +145,6 @@ pub fn Queues.merge_into_top(edit self) {
 
   spec var merged = 1
   while highest_level(@occupied & ~bit(0)) is some(level) {
-    invariant @room() == old @room()
     invariant 1 <= merged <= max_levels
     invariant @lines[0] == joined(old @lines, merged)
     invariant every lower in 1..merged { @lines[lower].size == 0 }

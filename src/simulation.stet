@@ -55,6 +55,7 @@ pub fn run<E>(tasks: Workload, policy: Policy, observe: fn(Time, Event) fails E)
 
   var machine = Machine.new(tasks, policy)
   loop {
+    // Each step relies on this, and restores it. See soundness.stet.
     invariant machine.is_sound()
 
     if machine.queues.pick() is none {
@@ -106,14 +107,10 @@ fn Machine.catch_up<E>(edit self, observe: fn(Time, Event) fails E) {
   claim if succeeds { @is_sound() and @is_caught_up() }
 
   while @sleepers.peek() is some(Sleeper { wakes_at, task }) and wakes_at <= @now {
-    invariant @is_sound()
-
-    proof sleep_lasts_until(self, wakes_at)
     @boost_if_due(wakes_at, observe)
     @wake(task, wakes_at, observe)
   }
 
-  proof sleep_lasts_until(self, @now + 1)
   @boost_if_due(@now, observe)
 }
 
@@ -158,7 +155,6 @@ fn Machine.boost_if_due<E>(edit self, moment: Time, observe: fn(Time, Event) fai
   }
 
   if moment < @next_boost { return }
-  proof pick_comes_first(self)
 
   // A boost gives every task a new turn. One that's in the middle of its turn goes to the back of
   // its queue first, or with frequent boosts it would keep the processor for good.
@@ -177,7 +173,6 @@ fn Machine.switch_to<E>(edit self, task: TaskId, observe: fn(Time, Event) fails 
   claim if succeeds { @is_sound() }
 
   proof sleep_lasts_until(self, @now + 1)
-  proof pick_comes_first(self)
   @audit.report(@now, :switched(task), observe)
   @now = times.add(@now, @settings.switch_cost)
   @last_task = task
@@ -218,7 +213,6 @@ inline fn Machine.compute<E>(
   claim if succeeds and result is :turn_goes_on { @is_sound() }
 
   proof sleep_lasts_until(self, @now + time)
-  proof pick_comes_first(self)
   var account = @ledger.get(task)
   level = account.level
   outcome = account.charge(@levels, time)

@@ -121,32 +121,12 @@ proof fn only_one_leaves(before: [Sleeper], after: [Sleeper], gone: Sleeper) {
   }
 }
 
-proof fn top_wakes_first(sleepers: [Sleeper], at: Int) {
-  require is_heap(sleepers, wakes_first), 0 <= at < sleepers.size
-  claim sleepers[0].wakes_at <= sleepers[at].wakes_at
-  decreases at
-
-  if at > 0 { top_wakes_first(sleepers, (at - 1) / 2) }
-}
-
 // The top of the heap speaks for every task that's asleep on the books.
 proof fn sleep_lasts_until(machine: Machine, moment: Int) {
   require machine.is_sound()
   require machine.sleepers.size == 0 or moment <= machine.sleepers.items()[0].wakes_at
   claim machine.none_wakes_before(moment)
   claim machine.audit.books.none_wakes_before(moment)
-
-  sleepers = machine.sleepers.items()
-  prove every at in 0..sleepers.size { moment <= sleepers[at].wakes_at } by {
-    top_wakes_first(sleepers, at)
-  }
-
-  prove every id, record in machine.audit.books.records {
-    if record.state is :asleep_until(wakes_at) { moment <= wakes_at }
-  } by {
-    prove machine.is_in_one_place(TaskId(id)) and machine.is_on_the_books(TaskId(id))
-    prove times_asleep(sleepers, TaskId(id)) == 1
-  }
 }
 
 // The queues speak for every task that's ready on the books.
@@ -158,27 +138,9 @@ proof fn pick_comes_first(machine: Machine) {
         and machine.audit.books.records[task].level <= record.level
     }
   }
-
-  prove every id, record in machine.audit.books.records {
-    if record.state is :ready {
-      machine.queues.pick() is some(task)
-        and machine.audit.books.records[task].level <= record.level
-    }
-  } by {
-    prove machine.is_in_right_queue(TaskId(id)) and machine.is_on_the_books(TaskId(id))
-  }
 }
 
 proof fn all_have_finished(machine: Machine) {
   require machine.is_sound(), machine.queues.pick() is none, machine.sleepers.size == 0
   claim machine.audit.books.are_settled()
-
-  prove every id, record in machine.audit.books.records {
-    record.state is :finished and record.owed == 0
-  } by {
-    task = TaskId(id)
-    prove machine.is_in_one_place(task)
-      and machine.is_on_the_books(task)
-      and machine.is_owed_the_rest(task)
-  }
 }

@@ -47,17 +47,38 @@ Each line is a task, and `#` begins a comment. Times are written as `250us`, `1.
 - **The search** starts from a textbook table and a grid, and then tries the neighbors of the best so far. It may miss a better table that it didn't try, so raise `--tries` to look harder. The example's 1,000 tries take about 0.1s on four cores.
 
 ## What's proved, and what's tested
-These are proved, for calls that return:
-- Charging a task drops it one level exactly when its total reaches the allowance, however its work is cut into pieces and whenever it yields. At the bottom level it stays where it is.
-- A boost puts every task's account at the top level, with its whole allowance.
-- The pick is the front of the highest queue that the bitmap marks. Picking, adding and removing a task don't allocate.
-- No table in the tuner's ranking has a better score than the first, and sorting the trials loses none. Simulating any of them again gives the same score.
-- A yield is late exactly when some of its turn is left, but no more than a tenth. It isn't a dodge if the task then waits for as long as it ran.
+### Proved
+These hold for every workload and policy. They don't say that a run ends, or that it isn't refused.
 
-The rest is only tested:
-- That the simulation charges and boosts at the right times, keeps its queues in order, gives each task exactly its time and starves none. Generated workloads are checked against those rules, and against a plain version that goes one microsecond at a time.
+**The event loop.** src/audit.stet states the rules in terms of a run's events, and the real loop is proved to keep them at each event that it reports. The audit costs nothing at run time.
+- A task drops one level at the moment when it has used up that level's allowance, and never sooner. Only its total since the last boost counts, however that was cut into pieces. At the bottom level it stays where it is.
+- Boosts come at multiples of the boost period, and nothing runs or wakes past one that's due. A boost puts every task at the top level with its whole allowance, whether it's running, queued or waiting, and moves the queued ones to the top queue.
+- No task runs while one on a higher level is ready. The processor is never idle while a task is ready, and a change of task always costs a switch.
+- A task arrives at its start time, and wakes after exactly the wait that its yield reported.
+- No task is lost. When a run ends, every task has finished, and has had exactly the processor time that it asked for.
+
+**The queues.**
+- The bitmap marks exactly the queues that have a task, and no task is queued twice. The pick is the front of the highest queue that isn't empty, and that's the task that runs.
+- Adding a task puts it at the back of its queue, and removing one takes only the pick. Merging puts the lower queues behind the top one, in order. None of those allocates, and nor does a pick.
+
+**The recommendation.**
+- Every table that's scored reaches the ranking, which is in order of score. Simulating any of them again, under the same settings, gives the same score.
+- `tune` scores tables under the settings that it was given, and names the first in the ranking. Its output ends with exactly the report that `run` prints for that workload, table and settings.
+- A slowdown and the score are the ratio and the mean that are described above, rounded to four places. That's given each task's totals.
+
+**Cheating.**
+- A yield is late exactly when some of its turn is left, but no more than a tenth. It's a dodge exactly when it's late, and the task then waits for less time than it ran.
+- Adding a yield to a task's tallies counts it once, on its own level. The suspect levels are exactly those with at least 5 dodges, in at least half of the yields.
+
+### Only tested
+- The rest of the simulation: when a turn ends, which tasks go to the back of a queue, the order of tasks that wake together, and that each yield comes where the workload says, with the right details. Generated workloads are compared with a plain version that goes one microsecond at a time, and with the same workloads stretched to long times.
+- That the figures and the trace get the audited events and no others, and that those are added up rightly. The figures are compared with ones that are worked out from the plain version.
+- That a run ends, and that no task starves. Generated workloads are held to a limit on how long a ready task waits.
 - That a pick takes constant time. It has no loop, and a script runs 100,000 tasks under a time limit.
-- That every table tried reaches the ranking, that the first is the one recommended, and that `run` with the printed options prints the same figures.
-- Reading workloads, adding up the figures and the score, and the verdicts on cheating.
+- That the printed options read back as the same policy, which is the last link in a rerun. Tests give `run` the line that `tune` printed, and compare the output.
+- Which tables the search tries, and how good its best is.
+- That suspicion depends only on what a task does. Generated workloads are rewritten as the plain bursts that they ran, and have to show the same signs.
+- Reading workloads and options, and how the figures are laid out.
 
-Arithmetic is checked at run time, and a run that would take the clock past 2^60 microseconds is refused.
+### Checked at run time
+Arithmetic and indexes are checked as the program runs, so a slip there would stop it. A run that would take the clock past 2^60 microseconds is refused.

@@ -229,8 +229,8 @@ inline fn Machine.compute<E>(
   outcome
 }
 
-// Takes a task off the processor when its burst is over, or when it dodges. The first of those
-// supplies the yield's `wait`.
+// Takes a task off the processor when its burst is over, or when it dodges. This fills in the
+// `wait` of `details`, which is the burst's, or 0 for a dodge.
 inline fn Machine.stop<E>(
   edit self,
   task: TaskId,
@@ -253,6 +253,7 @@ inline fn Machine.stop<E>(
     @audit.report(@now, :finished(task), observe)
   }
 
+  // These are the parts of `is_sound`, which is too much to prove here in one search.
   prove @agrees_with_books()
   prove @are_sleepers_on_the_books()
   prove is_heap(@sleepers.items(), wakes_first)

@@ -33,6 +33,18 @@ test "a heavy task that yields at odd moments isn't suspected" {
   expect signs.total().dodges > 0 and signs.suspect_levels().is_empty()
 }
 
+test "a cheater can't hide its dodges among tiny bursts" {
+  expect signs_of("run 9.9ms, run 1us, run 1us, repeat 500").suspect_levels() == [0]
+}
+
+// Nine of each burst's ten turns are used in full.
+test "a heavy task isn't suspected just because its long bursts end late in a turn" {
+  tasks = workload.parse("a: run 99.5ms, wait 4ms, repeat 50")
+  settings = Settings { ..textbook.settings, slices_per_allowance: 1000 }
+  signs = watch(tasks, Policy { slices: [10_000], settings })[0]
+  expect signs.total().dodges == 45 and signs.suspect_levels().is_empty()
+}
+
 test "a task that uses its whole turns shows no signs" {
   expect signs_of("run 5s").total() == Tally {}
   expect signs_of("run 10ms, repeat 3").total() == Tally { yields: 2 }

@@ -19,3 +19,7 @@ sed -n '/^Policy/,$p' tuned | diff - rerun
 
 # The cheater is exposed, and nobody else is accused.
 test "$(awk '/SUSPECT/ { print $1 }' tuned)" = miner
+
+# Here five of the honest compiler's nine yields happen to be dodges.
+"$PROGRAM" run "$desktop" --slices 800us,2.5ms,12ms,200ms --allowance 10 > unlucky
+test "$(awk '/SUSPECT/ { print $1 }' unlucky)" = miner

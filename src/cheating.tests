@@ -122,3 +122,52 @@ test "a task that waits as long as it runs never dodges" (
     }
   }
 }
+
+// The tests below are about the harms, which are a cheater that's cleared and an honest task that's
+// accused. They don't depend on where the line between the two is drawn.
+
+type Padding = Int where 0 <= it <= 30
+
+// Puts a task ahead of the generated ones, and returns its signs.
+fn signs_among(clauses: Str, rivals: SmallWorkload, policy: Policy) -> Signs {
+  watch(workload.parse("a: {clauses}") + rivals.tasks(), policy)[0]
+}
+
+// The allowance and the boost are too far off to end a turn.
+fn one_level(slice: Int, switch_cost: Int) -> Policy {
+  Policy {
+    slices: [slice],
+    settings: Settings { slices_per_allowance: 1000, boost_period: 1_000_000, switch_cost },
+  }
+}
+
+test "a task that does nearly all its work in dodged turns is suspected, whatever else it does" (
+  rivals: SmallWorkload,
+  small: SmallPolicy,
+  padding: Padding,
+) {
+  slice = 300 + small.top
+  clauses = "run {slice - 1}us{", run 1us".repeat(padding)}, repeat 9"
+  expect signs_among(clauses, rivals, one_level(slice, small.switch_cost)).suspect_levels() == [0]
+}
+
+test "a task that does most of its work in whole turns isn't suspected, wherever it yields" (
+  rivals: SmallWorkload,
+  small: SmallPolicy,
+) {
+  slice = 10 + small.top
+  clauses = "run {3 * slice - each(0..slice)}us, wait {rivals.first.first.wait}us, repeat 9"
+  expect signs_among(clauses, rivals, one_level(slice, small.switch_cost)).suspect_levels() == []
+}
+
+test "a task that dodges whenever it can is suspected, however many turns boosts cut short" (
+  rivals: SmallWorkload,
+  small: SmallPolicy,
+) {
+  var policy = small.policy()
+  policy.slices = policy.slices.map(slice => slice + 19)
+  signs = signs_among("run 1ms, dodge 1us", rivals, policy)
+  for level, tally in signs.by_level {
+    expect signs.suspect_levels().has(level) == (tally.dodges >= 5)
+  }
+}

@@ -43,7 +43,7 @@ Each line is a task, and `#` begins a comment. Times are written as `250us`, `1.
 - **Sinking.** A task drops a level when it has used that level's allowance, which is `--allowance` slices' worth. Yielding gives it a new turn, but not a new allowance. Every `--boost`, all tasks go back to the top.
 - **Response time** runs from when a task arrives or wakes until it next runs.
 - **The score** is the mean of the tasks' slowdowns, and lower is better. A slowdown is the time for which a task ran or wanted to, divided by the time that it ran. So a delay matters most to a light task, and a switch counts by the delay that it causes.
-- **Cheating.** A yield is *late* if it's in a turn's last tenth. It's a *dodge* if the task then waits for less time than it had run in that turn. A task is a suspect on a level where it dodged at least 5 times, in at least half of its yields. These are signs and not proof, and they're about the table that was run: bursts that were cut to fit another table won't show.
+- **Cheating.** A yield is *late* if it's in a turn's last tenth. It's a *dodge* if the task then waits for less time than it had run in that turn. A task is a suspect on a level where it dodged at least 5 times, in turns that took at least half of its time there. A turn that a boost cut short doesn't count. These are signs and not proof, and they're about the table that was run: bursts that were cut to fit another table won't show.
 - **The search** starts from a textbook table and a grid, and then tries the neighbors of the best so far. It may miss a better table that it didn't try, so raise `--tries` to look harder. The example's 1,000 tries take about 0.1s on four cores.
 
 ## What's proved, and what's tested
@@ -68,7 +68,7 @@ These hold for every workload and policy. They don't say that a run ends, or tha
 
 **Cheating.**
 - A yield is late exactly when some of its turn is left, but no more than a tenth. It's a dodge exactly when it's late, and the task then waits for less time than it ran.
-- Adding a yield to a task's tallies counts it once, on its own level. The suspect levels are exactly those with at least 5 dodges, in at least half of the yields.
+- Adding a yield to a task's tallies counts it once, on its own level. The suspect levels are exactly those with at least 5 dodges, whose turns took at least half of the tally's time. Adding up that time is only tested.
 
 ### Only tested
 - The rest of the simulation: when a turn ends, which tasks go to the back of a queue, the order of tasks that wake together, and that each yield comes where the workload says, with the right details. Generated workloads are compared with a plain version that goes one microsecond at a time, and with the same workloads stretched to long times.

@@ -9,22 +9,50 @@ import ./workload { Workload }
 const min_dodges = 5
 
 // Every dodge is also counted as late.
-pub data Tally { yields: Int = 0, late: Int = 0, dodges: Int = 0 }
+pub data Tally {
+  yields: Int = 0,
+  late: Int = 0,
+  dodges: Int = 0,
+  time: Int = 0,         // All that the task ran, except in turns that a boost cut short.
+  dodged_time: Int = 0,  // The part of that which was in turns that ended with a dodge.
+}
 
 // Levels are judged separately, since a task whose bursts are cut to fit one level's slice looks
 // honest on the others.
 pub data Signs { by_level: List<Tally> = [] }
+
+// The turn that a task is in the middle of, and how many boosts had come when it began.
+data Turn { level: Level = 0, ran: Int = 0, boosts: Int = 0 }
 
 // Returns each task's signs.
 pub fn watch(tasks: Workload, policy: Policy) -> List<Signs> {
   claim before simulation.run(simulated, under, _) { simulated == tasks and under == policy }
 
   var signs = List.filled(tasks.size, Signs {})
-  simulation.run(tasks, policy, (_, event) => {
-    if event is :yielded(task, details) { signs[task].add(details) }
+  var turns = List.filled(tasks.size, Turn {}), boosts = 0
+  simulation.run(tasks, policy, (_, event) => match event {
+    :boosted => boosts += 1
+    :ran(task, level, time) => {
+      // A turn that a boost cut short is forgotten, since the task never got to dodge its end.
+      if turns[task].boosts != boosts { turns[task] = Turn { boosts } }
+      turns[task].level = level
+      turns[task].ran += time
+    }
+    :turn_ended(task) | :dropped(task, _) | :finished(task) =>
+      signs[task].end_turn(edit turns[task])
+    :yielded(task, details) => {
+      signs[task].end_turn(edit turns[task])
+      signs[task].add(details)
+    }
+    :woke(_, _) | :switched(_) => {}
   })
 
   signs
+}
+
+fn Signs.end_turn(edit self, edit turn: Turn) {
+  @by_level.grow_to(turn.level + 1, Tally {})
+  @by_level[turn.level].time += replace(edit turn.ran, 0)
 }
 
 fn Signs.add(edit self, details: Yield) {
@@ -33,13 +61,18 @@ fn Signs.add(edit self, details: Yield) {
   claim @on(details.level).yields == before.yields + 1
     and @on(details.level).late == before.late + Int(is_late(details))
     and @on(details.level).dodges == before.dodges + Int(is_dodge(details))
+    and @on(details.level).dodged_time == before.dodged_time + Int(is_dodge(details)) * details.ran
+    and @on(details.level).time == before.time
   claim every level: Level { level == details.level or @on(level) == (old self).on(level) }
 
   @by_level.grow_to(details.level + 1, Tally {})
   edit tally = @by_level[details.level]
   tally.yields += 1
   tally.late += Int(is_late(details))
-  tally.dodges += Int(is_dodge(details))
+  if is_dodge(details) {
+    tally.dodges += 1
+    tally.dodged_time += details.ran
+  }
 }
 
 spec fn Signs.on(self, level: Int) -> Tally { @by_level.get(level) else Tally {} }
@@ -49,14 +82,17 @@ pub fn Signs.total(self) -> Tally {
     yields: @by_level.sum(tally => tally.yields),
     late: @by_level.sum(tally => tally.late),
     dodges: @by_level.sum(tally => tally.dodges),
+    time: @by_level.sum(tally => tally.time),
+    dodged_time: @by_level.sum(tally => tally.dodged_time),
   }
 }
 
 pub fn Signs.suspect_levels(self) -> List<Level> {
-  // These are the levels with at least five dodges, where those are at least half of the yields.
+  // These are the levels with at least five dodges, whose turns took at least half of the time.
   claim every level: Level {
     result.has(level)
-      == (@on(level).dodges >= 5 and @on(level).dodges >= @on(level).yields - @on(level).dodges)
+      == (@on(level).dodges >= 5
+        and @on(level).dodged_time >= @on(level).time - @on(level).dodged_time)
   }
 
   var levels = List<Level>()
@@ -88,6 +124,8 @@ fn is_dodge(details: Yield) -> Bool {
   is_late(details) and details.wait < details.ran
 }
 
+// Dodges are weighed by time and not counted, because a yield can stand for any amount of work: a
+// cheater can add tiny bursts for nothing, and an honest task may yield once in many whole turns.
 fn is_suspect(tally: Tally) -> Bool {
-  tally.dodges >= min_dodges and 2 * tally.dodges >= tally.yields
+  tally.dodges >= min_dodges and 2 * tally.dodged_time >= tally.time
 }

@@ -23,7 +23,7 @@ test "bursts that are cut to fit the top slice are suspected there" {
 
 test "an interactive task isn't suspected, though its bursts just fit" {
   expect signs_of("run 9.9ms, wait 1s, repeat 21").total()
-    == Tally { yields: 20, late: 20, dodges: 0 }
+    == Tally { yields: 20, late: 20, dodges: 0, time: 207_900 }
 }
 
 test "a heavy task that yields at odd moments isn't suspected" {
@@ -46,8 +46,9 @@ test "a heavy task isn't suspected just because its long bursts end late in a tu
 }
 
 test "a task that uses its whole turns shows no signs" {
-  expect signs_of("run 5s").total() == Tally {}
-  expect signs_of("run 10ms, repeat 3").total() == Tally { yields: 2 }
+  expect signs_of("run 400ms").total() == Tally { time: 400_000 }
+  expect signs_of("run 5s").total() is Tally { yields: 0, late: 0, dodges: 0, dodged_time: 0, .. }
+  expect signs_of("run 10ms, repeat 3").total() == Tally { yields: 2, time: 30_000 }
 }
 
 test "the same behavior gives the same signs, however it's written" {
@@ -98,17 +99,31 @@ test "a cheater that's written out as bursts is still suspected on every level" 
 }
 
 test "a task that's written as a cheater, but never gets to dodge, shows no signs" {
-  expect signs_of("run 5s, dodge 40ms").total() == Tally {}
-  expect signs_of("run 1ms, repeat 9, dodge 20us").total() == Tally { yields: 8 }
+  expect signs_of("run 5s, dodge 40ms") == signs_of("run 5s")
+  expect signs_of("run 1ms, repeat 9, dodge 20us").total() == Tally { yields: 8, time: 9000 }
+}
+
+// On level 0 it dodges after 19us, and drops after 1us more. On level 1 it dodges after 39us, and
+// goes on for 1us and then 10us, which the boost cuts short. Its last 5us are on level 0.
+test "each turn's time goes to its own level, unless a boost cut it short" {
+  settings = Settings { slices_per_allowance: 1, boost_period: 70, switch_cost: 0 }
+  expect watch(workload.parse("a: run 75us, dodge 1us"), Policy {
+    slices: [20, 40],
+    settings,
+  })[0].by_level
+    == [
+      Tally { yields: 1, late: 1, dodges: 1, time: 25, dodged_time: 19 },
+      Tally { yields: 1, late: 1, dodges: 1, time: 40, dodged_time: 39 },
+    ]
 }
 
 test "the edges of each sign" {
   expect is_dodge(Yield { level: 0, ran: 90, turn_left: 10, wait: 89 })
   expect not is_dodge(Yield { level: 0, ran: 90, turn_left: 10, wait: 90 })
   expect not is_late(Yield { level: 0, ran: 89, turn_left: 10, wait: 0 })
-  expect is_suspect(Tally { yields: 10, late: 5, dodges: 5 })
-  expect not is_suspect(Tally { yields: 11, late: 11, dodges: 5 })
-  expect not is_suspect(Tally { yields: 4, late: 4, dodges: 4 })
+  expect is_suspect(Tally { yields: 99, late: 5, dodges: 5, time: 100, dodged_time: 50 })
+  expect not is_suspect(Tally { yields: 5, late: 5, dodges: 5, time: 101, dodged_time: 50 })
+  expect not is_suspect(Tally { yields: 4, late: 4, dodges: 4, time: 40, dodged_time: 40 })
 }
 
 test "a task that waits as long as it runs never dodges" (

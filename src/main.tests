@@ -78,6 +78,7 @@ test "run exposes cheaters" with scenarios {
     fitted                  6     6       6  SUSPECT on level 0
     typist                  6     6       0  not suspected
     A late yield is in a turn's last tenth. It's a dodge if the task then waits less than it ran.
+    A suspect has at least 5 dodges on a level, in turns that took at least half of its time there.
 
     """
 

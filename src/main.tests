@@ -140,6 +140,20 @@ test "a wrong option exits with 2, and is named" with scenarios {
   })
 }
 
+test "a time in an option is rounded down to a microsecond, as one in a workload is"
+    with scenarios {
+  (finer, whole) = each(
+    ("run pair --slices 9.9us", "run pair --slices 9us"),
+    ("run pair --slices 5us --switch-cost 1.5us", "run pair --slices 5us --switch-cost 1us"),
+    ("run pair --slices 5us --switch-cost 900ns", "run pair --slices 5us --switch-cost 0us"),
+    ("run pair --slices 5us --boost 0.0129ms", "run pair --slices 5us --boost 12us"),
+    ("tune pair --shortest 2.5us --longest 4us", "tune pair --shortest 2us --longest 4us"),
+    ("tune pair --shortest 2us --longest 4.5us", "tune pair --shortest 2us --longest 4us"),
+  )
+
+  with_tool(() => expect run_command(finer) == CommandResult { stdout: run_command(whole).stdout })
+}
+
 test "a task can sink through all 64 levels" with scenarios {
   with_tool(() => {
     result = run_command("run - --slices 1us{",1us".repeat(63)}", input: "a: run 200us")

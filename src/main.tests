@@ -130,6 +130,8 @@ test "a wrong option exits with 2, and is named" with scenarios {
     ("run pair --slices 1ms,", "--slices"),
     ("run pair --slices 1ms{",1ms".repeat(64)}", "--slices"),
     ("run pair --slices 1ms --boost 0s", "--boost"),
+    ("run pair --slices 1ms --boost 0.9us", "--boost"),
+    ("run pair --slices 1ms --switch-cost=-0.1us", "--switch-cost"),
     ("run pair --slices 1ms --allowance 0", "--allowance"),
     ("run pair --slices 1ms --switch-cost=-1us", "--switch-cost"),
   )

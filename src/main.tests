@@ -133,6 +133,8 @@ test "a wrong option exits with 2, and is named" with scenarios {
     ("run pair --slices 1ms --boost 0.9us", "--boost"),
     ("run pair --slices 1ms --switch-cost=-0.1us", "--switch-cost"),
     ("run pair --slices 1ms --allowance 0", "--allowance"),
+    ("run pair --slices 1ms --allowance 9223372036854775807", "--allowance"),
+    ("tune pair --longest 30000y", "--allowance"),
     ("run pair --slices 1ms --switch-cost=-1us", "--switch-cost"),
   )
 

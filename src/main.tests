@@ -1,7 +1,8 @@
 // These tests run the real main on a simulated machine.
 import server/scenarios { CommandResult, run_command }
 import ./samples { SmallPolicy, SmallWorkload }
-import ./workload { Task }
+import ./times { Span }
+import ./workload { Count, Task }
 
 // figures.tests works this one out by hand.
 const pair = "a: run 17us\nb: start 3us, run 2us, wait 3us, repeat 2\n"
@@ -141,6 +142,21 @@ test "a wrong option exits with 2, and is named" with scenarios {
   with_tool(() => {
     result = run_command(arguments)
     expect result.exit_code == 2 and result.stdout == "" and result.stderr.contains(name)
+  })
+}
+
+test "a workload that can be run is never blamed for a table or an allowance" (
+  slice: Span,
+  allowance: Count,
+) with scenarios {
+  command = each(
+    "run pair --slices 1us,{slice}us",
+    "tune pair --shortest 1us --longest {slice}us --tries 6",
+  )
+
+  with_tool(() => {
+    result = run_command("{command} --allowance {allowance}")
+    expect result.exit_code == if i128(slice) * allowance <= 1 << 60 { 0 } else { 2 }
   })
 }
 

@@ -6,7 +6,7 @@ import cli
 import io
 import system
 import ./options { Options }
-import ./policy { Policy }
+import ./policy { AllowanceTooLong, Policy }
 import ./report
 import ./simulation
 import ./timeline
@@ -88,8 +88,9 @@ fn main() -> u8 {
     return match e {
       BadLine(line) => complain(1, "line {line.number}: {line.problem.message}")
       NoTasks(_) => complain(1, "the workload has no tasks")
-      TooLong(_) =>
-        complain(1, "the run or an allowance is too long for the clock, which stops at 2^60us")
+      TooLong(_) => complain(1, "the run is too long for the clock, which stops at 2^60us")
+      AllowanceTooLong(_) =>
+        complain(2, "--allowance times a slice is too long for the clock, which stops at 2^60us")
       Unreadable(file) => complain(2, "{file.reason}")
       io.Error(reason) => complain(3, "output was lost: {reason}")
     }

@@ -104,7 +104,7 @@ test "a workload that can't be run exits with 1" with scenarios {
     ("", "the workload has no tasks"),
     (
       "a: run 1us, wait 30000y, repeat 3",
-      "the run or an allowance is too long for the clock, which stops at 2^60us",
+      "the run is too long for the clock, which stops at 2^60us",
     ),
   )
 

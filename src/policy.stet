@@ -1,7 +1,7 @@
 // The choices that a kernel's designer makes: a table of slices, and the settings around it.
 import ./accounts { Limits }
 import ./queues { max_levels }
-import ./times { Span, Time, TooLong }
+import ./times { Span, Time }
 import ./workload { Count }
 
 // The slice of each level, from the top down.
@@ -11,6 +11,9 @@ pub type Slices = List<Span> where 1 <= it.size <= max_levels
 pub data Settings { slices_per_allowance: Count, boost_period: Span, switch_cost: Time }
 
 pub data Policy { slices: Slices, settings: Settings }
+
+// A level's allowance came out above `times.max_time`.
+pub data AllowanceTooLong {}
 
 pub spec fn Policy.has_levels(self, levels: [Limits]) -> Bool {
   levels.size == @slices.size and every level, limits in levels {
@@ -23,7 +26,7 @@ pub fn Policy.levels(self) -> List<Limits> {
   claim if succeeds { @has_levels(result) }
 
   @slices.map(slice => {
-    allowance = slice.checked_mul(@settings.slices_per_allowance) else fail TooLong {}
-    Limits { slice, allowance: Span.of(allowance) else fail TooLong {} }
+    allowance = slice.checked_mul(@settings.slices_per_allowance) else fail AllowanceTooLong {}
+    Limits { slice, allowance: Span.of(allowance) else fail AllowanceTooLong {} }
   })
 }

@@ -1,5 +1,6 @@
 import random
 import ./model
+import ./policy { AllowanceTooLong }
 import ./samples { SmallPolicy, SmallWorkload }
 import ./times { TooLong }
 
@@ -154,7 +155,7 @@ test "a clock or an allowance that would pass the limit is refused" {
 
   var policy = policy_of([times.max_time])
   policy.settings.slices_per_allowance = each(2, Int.max_value())
-  expect runs("a: run 1us", policy) fails TooLong {}
+  expect runs("a: run 1us", policy) fails AllowanceTooLong {}
 }
 
 // The tests below check the rules themselves on the events, in case the plain version shares a

@@ -158,6 +158,15 @@ test "a clock or an allowance that would pass the limit is refused" {
   expect runs("a: run 1us", policy) fails AllowanceTooLong {}
 }
 
+data Began {}
+
+// Stops at the first event, so it's quick however long the run would be.
+fn begin(tasks: Workload) { run(tasks, policy_of([10]), (_, _) => fail Began {}) }
+
+test "a task that repeats past the clock's limit is refused before the run begins" {
+  expect begin(workload.parse("a: run 1ms, repeat 9223372036854775807")) fails TooLong {}
+}
+
 // The tests below check the rules themselves on the events, in case the plain version shares a
 // mistake with the real one.
 

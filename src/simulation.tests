@@ -167,6 +167,28 @@ test "a task that repeats past the clock's limit is refused before the run begin
   expect begin(workload.parse("a: run 1ms, repeat 9223372036854775807")) fails TooLong {}
 }
 
+test "a run begins exactly when each task could finish in time by itself" (
+  first: Burst,
+  second: Burst,
+  start: Time,
+  repeat: workload.Count,
+) {
+  // The last wait never happens.
+  needed = i128(repeat) * (first.run + first.wait + second.run + second.wait) - second.wait
+
+  // These are the latest start that fits, and the first that doesn't.
+  for from in [i128(start), times.max_time - needed, times.max_time - needed + 1] {
+    if not 0 <= from <= times.max_time { continue }
+    task = Task { name: "b", bursts: [first, second], start: Int(from), repeat }
+    tasks = workload.parse("a: run 1us") + [task]
+    if from + needed <= times.max_time {
+      expect begin(tasks) fails Began {}
+    } else {
+      expect begin(tasks) fails TooLong {}
+    }
+  }
+}
+
 // The tests below check the rules themselves on the events, in case the plain version shares a
 // mistake with the real one.
 

@@ -81,4 +81,4 @@ These hold for every workload and policy. They don't say that a run ends, or tha
 - Reading workloads and options, and how the figures are laid out.
 
 ### Checked at run time
-Arithmetic and indexes are checked as the program runs, so a slip there would stop it. A run that would take the clock past 2^60 microseconds is refused.
+Arithmetic and indexes are checked as the program runs, so a slip there would stop it. A run that would take the clock past 2^60 microseconds is refused. That happens at once if a task couldn't finish by then even alone, and otherwise when the clock gets there.

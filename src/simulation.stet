@@ -53,6 +53,9 @@ pub fn run<E>(tasks: Workload, policy: Policy, observe: fn(Time, Event) fails E)
 
   claim if succeeds { Audit.close called }
 
+  // A task that can't finish in time is refused now, since reaching the limit could take months.
+  for task in tasks { _ = task.earliest_finish() }
+
   var machine = Machine.new(tasks, policy)
   loop {
     // Each step relies on this, and restores it. See soundness.stet.

@@ -153,6 +153,12 @@ test "a clock or an allowance that would pass the limit is refused" {
     policy_of([10], switch_cost: times.max_time),
   ) fails TooLong {}
 
+  // This one just fits, until a switch pushes its last run or its wait past the limit.
+  expect runs(
+    "a: run 1us, wait {times.max_time - 2}us, run 1us",
+    policy_of([10], switch_cost: each(1, 2)),
+  ) fails TooLong {}
+
   var policy = policy_of([times.max_time])
   policy.settings.slices_per_allowance = each(2, Int.max_value())
   expect runs("a: run 1us", policy) fails AllowanceTooLong {}

@@ -1,7 +1,7 @@
 // Tasks, and the file that describes them. Each line of it is one task:
 //
 //     editor: start 1s, run 2ms, wait 60ms, run 1ms, wait 90ms, repeat 100
-import ./times { Span, Time }
+import ./times { Span, Time, TooLong }
 
 pub type Count = Int where it >= 1
 
@@ -16,6 +16,17 @@ pub data Task {
   repeat: Count = 1,
   dodge: Span? = none,  // A cheater yields, with no wait, when this much of a turn is left.
 } where bursts.size > 0
+
+// When the task would finish if nothing delayed it. It fails if that's past the clock's limit.
+pub fn Task.earliest_finish(self) -> Time {
+  var pass: Time = 0, last_wait: Time = 0
+  for burst in @bursts {
+    pass = times.add(times.add(pass, last_wait), burst.run)
+    last_wait = burst.wait
+  }
+
+  Time.of(i128(@repeat) * (pass + last_wait) - last_wait + @start) else fail TooLong {}
+}
 
 pub type Workload = List<Task> where it.size > 0
 

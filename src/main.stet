@@ -14,6 +14,9 @@ import ./times { TooLong }
 import ./tuner
 import ./workload { BadLine, NoTasks, Workload }
 
+// Only `execute` prints, apart from the help.
+claim never uses Stdout except [execute, cli.read, cli.report]
+
 data Unreadable { reason: io.Error }
 
 fn load(file: cli.FileOrDash) -> Workload {
@@ -49,6 +52,7 @@ fn execute(given: Options) {
         (any load(_) returned loaded { loaded == tasks })
           and settings == given.settings()
           and search == tune.search()
+          and text == report.of_tuning(tasks, settings, tuning, tune.top).bytes
           and text.ends_with(report.of_run(tasks, Policy {
             slices: tuning.ranking[0].slices,
             settings,
@@ -56,6 +60,10 @@ fn execute(given: Options) {
       }
     }
   }
+
+  // Nothing is printed after the report.
+  claim never uses Stdout except [io.write_stdout, print_timeline]
+  claim before print_timeline(_, _) { not io.write_stdout called }
 
   claim tuner.tune.calls.size <= 1 and load.calls.size <= 1
   claim if succeeds { io.write_stdout.calls.size == 1 }

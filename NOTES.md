@@ -1,8 +1,14 @@
 # Notes
 
 ## Open questions
-- The spec doesn't say what the score is. It's the tasks' mean slowdown, as README.md defines it. That needs no weights, and a task can't make itself count for more by yielding often. Should switching have a weight of its own, beyond the delay that it causes?
-- The spec tunes slices, and doesn't say how long an allowance is. It's a whole number of the level's slices, the same at each level. That number and the time between boosts are options, and aren't tuned.
+- The spec doesn't say what the score is. It's the tasks' mean slowdown, as README.md defines it. That needs no weights, and a task can't make itself count for more by yielding often. Should switching have a weight of its own, beyond the delay that it causes? With switches of 100us, the example's best table spends 2% of the time on them.
+- The spec tunes slices, and doesn't say how long an allowance is. It's a whole number of the level's slices, the same at each level. That number and the time between boosts are options, and aren't tuned. Should they be? The example's best score goes from 2.1987 to 2.0371 with `--boost 100ms`.
+- The spec doesn't say how much evidence makes a cheater. README.md has the rule, which can still accuse an honest task whose bursts happen to fit a table. Should it catch these too, at the risk of accusing more?
+  - A short cheater on a deep table, with fewer than 5 dodges on each level. `run 1.2s, dodge 20us` makes 11 under `--slices 10ms,20ms,40ms,80ms,160ms,320ms --boost 5s`, and isn't suspected. The levels' dodges could be added up.
+  - One whose margin is over a tenth of the turn, such as `dodge 20us` with 100us slices. It shows no signs at all. A yield could also be late within some fixed time of the end.
+  - One whose bursts were cut to fit a table other than the one that `tune` recommends. `tune` could also report the textbook table's signs.
+- The tuner only tries tables whose slices never get shorter on the way down, which the spec doesn't ask for. Should it try the others, though there are far more of them? On the example, 1ms,4ms,11ms,2ms scores 2.1918, and the recommended table 2.1987.
+- The spec sets no limit on a run's size, so there's none. Each turn is simulated, for each table, with no sign of progress: tuning `run 1h` takes about 20s, and `run 1y` would take days. Should a run with too many turns be refused?
 
 ## Rules that must always hold
 1. A task drops a level when it has used up that level's allowance, however many pieces it used it in, and never sooner.
@@ -15,6 +21,8 @@
 
 ## Other rules
 - Time is in whole microseconds, and a finer time in a workload or an option is rounded down.
+- A workload's lines end with LF or CR LF. A CR by itself doesn't end a line, or a comment.
+- An allowance over 2^60 microseconds is a wrong option. `tune` stops for it if any table that it tries has one.
 - Things that happen at the same moment go in this order: the running task stops, then comes a boost, and then tasks wake in the workload's order.
 - A task that wakes on a higher level preempts the running one, which keeps its place and the rest of its turn.
 - A turn ends early if the allowance runs out. On the bottom level, the allowance then starts again.
@@ -22,8 +30,8 @@
 - A switch is charged whenever the processor takes up a task other than its last one, including the first task. It can't be interrupted, and doesn't count toward any task's turn or allowance.
 - A task with `dodge` uses the whole of a turn that's no longer than its margin.
 - A yield at the very end of a turn isn't late, since the task used the whole turn.
-- The tuner only tries tables whose slices never get shorter on the way down. Its slices are `--shortest`, `--longest` and round numbers about 12% apart between them. `run` takes any table.
-- The textbook table is 10ms, doubled at each level, or as near to that as those lengths allow. It's tried first, and is always listed.
-- Slowdowns and scores are rounded to four places, and of tables with the same score, the one that was tried first wins.
+- The tuner's slices are `--shortest`, `--longest` and round numbers about 12% apart between them. `run` takes any table.
+- The textbook table starts at the first of those lengths from 10ms up, about doubles at each level, and stops at `--longest`. It's tried first, and is always listed.
+- Each slowdown is rounded to four places, and then so is their mean. Of tables with the same score, the one that was tried first wins.
 - The same workload and options always give the same output, on any number of cores.
 - A trace may show several boosts with nothing between them as one, the last.

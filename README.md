@@ -22,7 +22,7 @@
     browser                43     7       0  not suspected
     miner                 379   254     254  SUSPECT on levels 0, 1, 2, 3
 
-`mlfq tune --help` lists the options. It exits with 1 for a workload that can't be run, 2 for a wrong option or an unreadable file, and 3 if output was lost.
+`mlfq tune --help` lists the options. It exits with 1 for a workload that can't be run, 2 for a wrong option or an unreadable file, and 3 if output was lost. A closed pipe, as with `| head`, may end it quietly with 141.
 
 ## Workloads
 Each line is a task, and `#` begins a comment. Times are written as `250us`, `1.5ms` or `2s`.
@@ -44,7 +44,7 @@ Each line is a task, and `#` begins a comment. Times are written as `250us`, `1.
 - **Response time** runs from when a task arrives or wakes until it next runs.
 - **The score** is the mean of the tasks' slowdowns, and lower is better. A slowdown is the time for which a task ran or wanted to, divided by the time that it ran. So a delay matters most to a light task, and a switch counts by the delay that it causes.
 - **Cheating.** A yield is *late* if it's in a turn's last tenth. It's a *dodge* if the task then waits for less time than it had run in that turn. A task is a suspect on a level where it dodged at least 5 times, in turns that took at least half of its time there. A turn that a boost cut short doesn't count. These are signs and not proof, and they're about the table that was run: bursts that were cut to fit another table won't show.
-- **The search** starts from a textbook table and a grid, and then tries the neighbors of the best so far. It may miss a better table that it didn't try, so raise `--tries` to look harder. The example's 1,000 tries take about 0.1s on four cores.
+- **The search** starts from a textbook table and a grid, and then tries the neighbors of the best so far. It may miss a better table that it didn't try, so raise `--tries` to look harder. It never tries one whose slices get shorter on the way down. The example's 1,000 tries take about 0.1s on four cores.
 
 ## What's proved, and what's tested
 ### Proved
@@ -63,15 +63,15 @@ These hold for every workload and policy. They don't say that a run ends, or tha
 
 **The recommendation.**
 - Every table that's scored reaches the ranking, which is in order of score. Simulating any of them again, under the same settings, gives the same score.
-- `tune` scores tables under the settings that it was given, and names the first in the ranking. Its output ends with exactly the report that `run` prints for that workload, table and settings.
-- A slowdown and the score are the ratio and the mean that are described above, rounded to four places. That's given each task's totals.
+- `tune` scores tables under the same settings that `run` would take from those options, and recommends the first in the ranking. Its output ends with exactly the report that `run` prints for that workload, table and settings. Turning options into settings, and writing a table or a figure as text, are only tested.
+- A slowdown and the score are the ratio and the mean that are described above, rounded to four places. That's given each task's totals, and the mean is of the rounded slowdowns.
 
 **Cheating.**
 - A yield is late exactly when some of its turn is left, but no more than a tenth. It's a dodge exactly when it's late, and the task then waits for less time than it ran.
 - Adding a yield to a task's tallies counts it once, on its own level. The suspect levels are exactly those with at least 5 dodges, whose turns took at least half of the tally's time. Adding up that time is only tested.
 
 ### Only tested
-- The rest of the simulation: when a turn ends, which tasks go to the back of a queue, the order of tasks that wake together, and that each yield comes where the workload says, with the right details. Generated workloads are compared with a plain version that goes one microsecond at a time, and with the same workloads stretched to long times.
+- The rest of the simulation: when a turn ends, and so that a slice is kept to at all, which tasks go to the back of a queue, the order of tasks that wake together, and that each yield comes where the workload says, with the right details. Generated workloads are compared with a plain version that goes one microsecond at a time, and with the same workloads stretched to long times.
 - That the figures and the trace get the audited events and no others, and that those are added up rightly. The figures are compared with ones that are worked out from the plain version.
 - That a run ends, and that no task starves. Generated workloads are held to a limit on how long a ready task waits.
 - That a pick takes constant time. It has no loop, and a script runs 100,000 tasks under a time limit.

@@ -146,7 +146,7 @@ spec fn is_repeatable(tasks: Workload, settings: Settings, trial: Trial) -> Bool
     and again.score() == trial.score
 }
 
-// Returns 10ms, doubled at each level, or as near to that as the ladder goes.
+// Starts at the first rung from 10ms up, and about doubles at each level until the ladder ends.
 fn textbook(rungs: [Span], levels: LevelCount) -> Table {
   top = rungs.partition_point(slice => slice < textbook_top_slice)
   List.filled_by(levels, level => min(top + level * rungs_per_doubling, rungs.size - 1))

@@ -90,6 +90,14 @@ test "run exposes cheaters" with scenarios {
   })
 }
 
+test "a cheater whose dodges are spread over the levels is a suspect" with scenarios {
+  arguments = "run - --slices 10ms,20ms,40ms,80ms,160ms,320ms --boost 5s"
+  with_tool(() => {
+    output = run_command(arguments, input: "miner: run 1.2s, dodge 20us").stdout
+    expect output.contains("\nminer                  16    11      11  SUSPECT across levels\n")
+  })
+}
+
 test "yields, late ones and dodges each have their own column" with scenarios {
   input = "mixed: run 5us, run 99us, wait 1s, run 99us, run 1us"
   with_tool(() => {

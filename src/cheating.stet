@@ -77,6 +77,23 @@ fn Signs.add(edit self, details: Yield) {
 
 spec fn Signs.on(self, level: Int) -> Tally { @by_level.get(level) else Tally {} }
 
+// The test for a suspect: at least five dodges, whose turns took at least half of the time.
+spec fn meets_test(dodges: Int, dodged_time: Int, time: Int) -> Bool {
+  dodges >= 5 and dodged_time >= time - dodged_time
+}
+
+pub spec fn Signs.meets_test_on_a_level(self) -> Bool {
+  any tally in @by_level { meets_test(tally.dodges, tally.dodged_time, tally.time) }
+}
+
+pub spec fn Signs.meets_test_overall(self) -> Bool {
+  meets_test(
+    @by_level.sum(tally => tally.dodges),
+    @by_level.sum(tally => tally.dodged_time),
+    @by_level.sum(tally => tally.time),
+  )
+}
+
 pub fn Signs.total(self) -> Tally {
   Tally {
     yields: @by_level.sum(tally => tally.yields),
@@ -88,11 +105,8 @@ pub fn Signs.total(self) -> Tally {
 }
 
 pub fn Signs.suspect_levels(self) -> List<Level> {
-  // These are the levels with at least five dodges, whose turns took at least half of the time.
   claim every level: Level {
-    result.has(level)
-      == (@on(level).dodges >= 5
-        and @on(level).dodged_time >= @on(level).time - @on(level).dodged_time)
+    result.has(level) == meets_test(@on(level).dodges, @on(level).dodged_time, @on(level).time)
   }
 
   var levels = List<Level>()

@@ -142,6 +142,14 @@ fn cheating_table(tasks: Workload, all_signs: [Signs]) -> Text {
 }
 
 fn verdict(signs: Signs) -> Text {
+  // A task is cleared exactly when it meets the test neither on a level nor on all of them
+  // together.
+  claim (result != "not suspected") == (signs.meets_test_on_a_level() or signs.meets_test_overall())
+
+  // Its totals only decide where no single level does.
+  claim (result == "SUSPECT across levels")
+    == (signs.meets_test_overall() and not signs.meets_test_on_a_level())
+
   match signs.suspect_levels() {
     [] => "not suspected"
     [level] => "SUSPECT on level {level}"

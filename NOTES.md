@@ -4,7 +4,6 @@
 - The spec doesn't say what the score is. It's the tasks' mean slowdown, as README.md defines it. That needs no weights, and a task can't make itself count for more by yielding often. Should switching have a weight of its own, beyond the delay that it causes? With switches of 100us, the example's best table spends 2% of the time on them.
 - The spec tunes slices, and doesn't say how long an allowance is. It's a whole number of the level's slices, the same at each level. That number and the time between boosts are options, and aren't tuned. Should they be? The example's best score goes from 2.1987 to 2.0371 with `--boost 100ms`.
 - The spec doesn't say how much evidence makes a cheater. README.md has the rule, which can still accuse an honest task whose bursts happen to fit a table. Should it catch these too, at the risk of accusing more?
-  - A short cheater on a deep table, with fewer than 5 dodges on each level. `run 1.2s, dodge 20us` makes 11 under `--slices 10ms,20ms,40ms,80ms,160ms,320ms --boost 5s`, and isn't suspected. The levels' dodges could be added up.
   - One whose margin is over a tenth of the turn, such as `dodge 20us` with 100us slices. It shows no signs at all. A yield could also be late within some fixed time of the end.
   - One whose bursts were cut to fit a table other than the one that `tune` recommends. `tune` could also report the textbook table's signs.
 - The tuner only tries tables whose slices never get shorter on the way down, which the spec doesn't ask for. Should it try the others, though there are far more of them? On the example, 1ms,4ms,11ms,2ms scores 2.1918, and the recommended table 2.1987.
@@ -18,6 +17,7 @@
 5. The recommended table has the best score of those tried.
 6. Rerunning the recommended table gives exactly the printed figures.
 7. A task is suspected of cheating only for what it does, and never for how the workload describes it.
+8. A task is a suspect exactly when it meets the test on one level or on all levels together. The test is at least 5 dodges, in turns that took at least half of its time.
 
 ## Other rules
 - Time is in whole microseconds, and a finer time in a workload or an option is rounded down.

@@ -43,7 +43,7 @@ Each line is a task, and `#` begins a comment. Times are written as `250us`, `1.
 - **Sinking.** A task drops a level when it has used that level's allowance, which is `--allowance` slices' worth. Yielding gives it a new turn, but not a new allowance. Every `--boost`, all tasks go back to the top.
 - **Response time** runs from when a task arrives or wakes until it next runs.
 - **The score** is the mean of the tasks' slowdowns, and lower is better. A slowdown is the time for which a task ran or wanted to, divided by the time that it ran. So a delay matters most to a light task, and a switch counts by the delay that it causes.
-- **Cheating.** A yield is *late* if it's in a turn's last tenth. It's a *dodge* if the task then waits for less time than it had run in that turn. A task is a suspect on a level where it dodged at least 5 times, in turns that took at least half of its time there. A turn that a boost cut short doesn't count. These are signs and not proof, and they're about the table that was run: bursts that were cut to fit another table won't show.
+- **Cheating.** A yield is *late* if it's in a turn's last tenth. It's a *dodge* if the task then waits for less time than it had run in that turn. A task is a suspect on a level where it dodged at least 5 times, in turns that took at least half of its time there. Where no single level makes it one, the same test is applied to its levels added together, and the verdict is `SUSPECT across levels`. A turn that a boost cut short doesn't count. These are signs and not proof, and they're about the table that was run: bursts that were cut to fit another table won't show.
 - **The search** starts from a textbook table and a grid, and then tries the neighbors of the best so far. It may miss a better table that it didn't try, so raise `--tries` to look harder. It never tries one whose slices get shorter on the way down. The example's 1,000 tries take about 0.1s on four cores.
 
 ## What's proved, and what's tested

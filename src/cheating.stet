@@ -18,7 +18,8 @@ pub data Tally {
 }
 
 // Levels are judged separately, since a task whose bursts are cut to fit one level's slice looks
-// honest on the others.
+// honest on the others. They're also judged together, since a cheater may sink through each level
+// with only a few dodges.
 pub data Signs { by_level: List<Tally> = [] }
 
 // The turn that a task is in the middle of, and how many boosts had come when it began.
@@ -104,10 +105,18 @@ pub fn Signs.total(self) -> Tally {
   }
 }
 
+pub fn Signs.is_suspect(self) -> Bool {
+  claim result == (@meets_test_on_a_level() or @meets_test_overall())
+
+  @by_level.any(tally => is_suspect(tally)) or is_suspect(@total())
+}
+
 pub fn Signs.suspect_levels(self) -> List<Level> {
   claim every level: Level {
     result.has(level) == meets_test(@on(level).dodges, @on(level).dodged_time, @on(level).time)
   }
+
+  claim result.is_empty() == not @meets_test_on_a_level()
 
   var levels = List<Level>()
   for level, tally in @by_level {

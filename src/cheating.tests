@@ -30,7 +30,7 @@ test "a heavy task that yields at odd moments isn't suspected" {
   var rng = random.new(each(0..20))
   bursts = List.filled_by(300, _ => "run {1 + rng.below(30_000)}us, wait 100us")
   signs = signs_of(bursts.join(", "))
-  expect signs.total().dodges > 0 and signs.suspect_levels().is_empty()
+  expect signs.total().dodges > 0 and not signs.is_suspect()
 }
 
 test "a cheater can't hide its dodges among tiny bursts" {
@@ -42,7 +42,7 @@ test "a heavy task isn't suspected just because its long bursts end late in a tu
   tasks = workload.parse("a: run 99.5ms, wait 4ms, repeat 50")
   settings = Settings { ..textbook.settings, slices_per_allowance: 1000 }
   signs = watch(tasks, Policy { slices: [10_000], settings })[0]
-  expect signs.total().dodges == 45 and signs.suspect_levels().is_empty()
+  expect signs.total().dodges == 45 and not signs.is_suspect()
 }
 
 test "a task that uses its whole turns shows no signs" {
@@ -172,7 +172,7 @@ test "a task that does most of its work in whole turns isn't suspected, wherever
 ) {
   slice = 10 + small.top
   clauses = "run {3 * slice - each(0..slice)}us, wait {rivals.first.first.wait}us, repeat 9"
-  expect signs_among(clauses, rivals, one_level(slice, small.switch_cost)).suspect_levels() == []
+  expect not signs_among(clauses, rivals, one_level(slice, small.switch_cost)).is_suspect()
 }
 
 test "a task that dodges whenever it can is suspected, however many turns boosts cut short" (

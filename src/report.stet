@@ -138,7 +138,7 @@ fn cheating_table(tasks: Workload, all_signs: [Signs]) -> Text {
   if rows.size == 1 { return "No signs of cheating: no task yielded late.\n" }
   unicode.format_table(rows, [:left, :right, :right, :right, :left])
     + "A late yield is in a turn's last tenth. It's a dodge if the task then waits less than it ran.\n"
-    + "A suspect has at least 5 dodges on a level, in turns that took at least half of its time there.\n"
+    + "A suspect has at least 5 dodges, in turns that took at least half of its time, on a level or overall.\n"
 }
 
 fn verdict(signs: Signs) -> Text {
@@ -151,6 +151,7 @@ fn verdict(signs: Signs) -> Text {
     == (signs.meets_test_overall() and not signs.meets_test_on_a_level())
 
   match signs.suspect_levels() {
+    [] if signs.is_suspect() => "SUSPECT across levels"
     [] => "not suspected"
     [level] => "SUSPECT on level {level}"
     levels => "SUSPECT on levels {levels.map(level => "{level}").join(", ")}"

@@ -247,6 +247,36 @@ test "tune lists the best tables and the textbook one, and then the best one's f
   })
 }
 
+test "tune names the tasks that only the textbook table exposes" with scenarios {
+  input = """
+    zed: run 9.9ms, repeat 12
+    editor: run 1ms, wait 1ms, repeat 12
+    sly: run 120ms, dodge 20us
+    abe: run 9.8ms, repeat 12
+    """
+
+  ranking = """
+    Tried 2 tables, and recommend 9ms.
+
+    Rank   Score  Slices
+       1  6.2727  9ms
+       2  7.1733  10ms (the textbook table)
+
+    Suspected under the textbook table, but not the recommended one: zed, abe
+
+    To get these figures again, give `mlfq run` this workload and the policy's options.
+
+
+    """
+
+  with_tool(() => {
+    figures = run_command("run - --slices 9ms", input: input).stdout
+    expect figures.contains("\nsly                    19    13      13  SUSPECT on level 0\n")
+    expect run_command("tune - --levels 1 --shortest 9ms --longest 10ms", input: input)
+      == CommandResult { stdout: ranking + figures }
+  })
+}
+
 fn task_line(task: Task) -> Text {
   bursts = task.bursts.map(burst => "run {burst.run}us, wait {burst.wait}us").join(", ")
   dodge = if task.dodge is some(margin) { ", dodge {margin}us" } else { "" }

@@ -305,14 +305,18 @@ fn expect_same_rerun(input: Str, search: Str, settings: Str) {
   expect after_label(rerun.stdout, "Policy") == "--slices {slices} {settings}"
 }
 
+fn settings_text(small: SmallPolicy) -> Text {
+  "--allowance {small.slices_per_allowance} --boost {small.boost_period}us "
+    + "--switch-cost {small.switch_cost}us"
+}
+
 test "rerunning the recommended table gives exactly the printed figures" (
   tasks: SmallWorkload,
   small: SmallPolicy,
 ) with scenarios {
   input = tasks.tasks().map(task => task_line(task)).join("")
   search = "--levels {small.policy().slices.size} --shortest 1us --longest 50us --tries 20"
-  settings = "--allowance {small.slices_per_allowance} --boost {small.boost_period}us --switch-cost {small.switch_cost}us"
-  with_tool(() => expect_same_rerun(input, search, settings))
+  with_tool(() => expect_same_rerun(input, search, settings_text(small)))
 }
 
 // The generated times above are all under a millisecond.
@@ -328,6 +332,43 @@ test "a rerun gives the same figures when the times are long, or aren't round" w
   )
 
   with_tool(() => expect_same_rerun(input, search, settings))
+}
+
+fn suspects_in(output: Str) -> List<Str> {
+  output.lines().filter(line => line.contains("SUSPECT")).map(line => line.cut(' ').0)
+}
+
+test "tune warns of exactly the tasks that run suspects only under the textbook table" (
+  rivals: SmallWorkload,
+  small: SmallPolicy,
+) with scenarios {
+  // Each of the textbook table's slices is --longest, which is what zed's bursts are cut to fit.
+  longest = 20 + small.top
+  input = "zed: run {longest - 1}us, repeat 12\n"
+    + rivals.tasks().map(task => task_line(task)).join("")
+    + "abe: run {7 * longest}us, dodge 1us\n"
+
+  search = "--levels {small.policy().slices.size} --shortest 8us --longest {longest}us --tries 12"
+  settings = settings_text(small)
+  with_tool(() => {
+    tuned = run_command("tune - {search} {settings}", input: input).stdout
+    (_, some(textbook)) =
+      tuned.cut_text(" (the textbook table)").0.cut_last(' ') else panic("no ranking")
+
+    under_textbook = run_command("run - --slices {textbook} {settings}", input: input)
+    under_best = run_command("run - {after_label(tuned, "Policy")}", input: input)
+    expect under_textbook.exit_code == 0 and under_best.exit_code == 0
+
+    hidden = suspects_in(under_textbook.stdout)
+      .filter(name => not suspects_in(under_best.stdout).has(name))
+
+    label = "Suspected under the textbook table, but not the recommended one:"
+    if hidden.is_empty() {
+      expect not tuned.contains(label)
+    } else {
+      expect after_label(tuned, label) == hidden.join(", ")
+    }
+  })
 }
 
 test "the options that are left out have their defaults, in tune as in run" with scenarios {

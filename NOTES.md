@@ -5,7 +5,7 @@
 - The spec tunes slices, and doesn't say how long an allowance is. It's a whole number of the level's slices, the same at each level. That number and the time between boosts are options, and aren't tuned. Should they be? The example's best score goes from 2.1987 to 2.0371 with `--boost 100ms`.
 - The spec doesn't say how much evidence makes a cheater. README.md has the rule, which can still accuse an honest task whose bursts happen to fit a table. Should it catch these too, at the risk of accusing more?
   - One whose margin is over a tenth of the turn, such as `dodge 20us` with 100us slices. It shows no signs at all. A yield could also be late within some fixed time of the end.
-  - One whose bursts were cut to fit a table other than the one that `tune` recommends. `tune` could also report the textbook table's signs.
+  - One whose bursts were cut to fit a table other than the textbook one and the one that `tune` recommends.
 - The tuner only tries tables whose slices never get shorter on the way down, which the spec doesn't ask for. Should it try the others, though there are far more of them? On the example, 1ms,4ms,11ms,2ms scores 2.1918, and the recommended table 2.1987.
 - The spec sets no limit on a run's size, so there's none. Each turn is simulated, for each table, with no sign of progress: tuning `run 1h` takes about 20s, and `run 1y` would take days. Should a run with too many turns be refused?
 
@@ -18,6 +18,7 @@
 6. Rerunning the recommended table gives exactly the printed figures.
 7. A task is suspected of cheating only for what it does, and never for how the workload describes it.
 8. A task is a suspect exactly when it meets the test on one level or on all levels together. The test is at least 5 dodges, in turns that took at least half of its time.
+9. `tune`'s warning names exactly the tasks that `run` suspects under the textbook table and doesn't under the recommended one.
 
 ## Other rules
 - Time is in whole microseconds, and a finer time in a workload or an option is rounded down.

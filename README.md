@@ -22,6 +22,10 @@
     browser                43     7       0  not suspected
     miner                 379   254     254  SUSPECT on levels 0, 1, 2, 3
 
+If some tasks are suspects under the textbook table and not under the winner, with the same settings, `tune` names them after its ranking, in the workload's order:
+
+    Suspected under the textbook table, but not the recommended one: zed, abe
+
 `mlfq tune --help` lists the options. It exits with 1 for a workload that can't be run, 2 for a wrong option or an unreadable file, and 3 if output was lost. A closed pipe, as with `| head`, may end it quietly with 141.
 
 ## Workloads

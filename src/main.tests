@@ -277,6 +277,15 @@ test "tune names the tasks that only the textbook table exposes" with scenarios 
   })
 }
 
+test "tune adds no warning when it recommends the textbook table" with scenarios {
+  input = "miner: run 9.9ms, repeat 12\neditor: run 1ms, wait 1ms, repeat 12"
+  with_tool(() => {
+    output = run_command("tune - --levels 1 --tries 1", input: input).stdout
+    expect output.contains("\n   1  5.1407  10ms (the textbook table)\n\nTo get these figures")
+    expect output.contains("\nminer                  11    10      10  SUSPECT on level 0\n")
+  })
+}
+
 fn task_line(task: Task) -> Text {
   bursts = task.bursts.map(burst => "run {burst.run}us, wait {burst.wait}us").join(", ")
   dodge = if task.dodge is some(margin) { ", dodge {margin}us" } else { "" }

@@ -16,12 +16,17 @@ pub fn of_run(tasks: Workload, policy: Policy) -> Text {
     result.starts_with(summary(policy, figures.measure(tasks, policy)))
   }
 
+  with_signs(tasks, policy, cheating.watch(tasks, policy))
+}
+
+// It's given the signs so that `of_tuning`, which needs them too, only simulates for them once.
+fn with_signs(tasks: Workload, policy: Policy, signs: [Signs]) -> Text {
   found = figures.measure(tasks, policy)
   [
     summary(policy, found),
     level_table(policy, found),
     task_table(tasks, found),
-    cheating_table(tasks, cheating.watch(tasks, policy)),
+    cheating_table(tasks, signs),
   ].join("\n")
 }
 
@@ -36,6 +41,19 @@ pub fn of_tuning(tasks: Workload, settings: Settings, tuning: Tuning, top: Count
     result.ends_with(of_run(tasks, Policy { slices: tuning.ranking[0].slices, settings }))
   }
 
+  // The warning compares the signs that `run` finds under each table, with the same settings.
+  claim if succeeds {
+    result.contains(
+      warning(
+        hidden_suspects(
+          tasks,
+          cheating.watch(tasks, Policy { slices: tuning.textbook.slices, settings }),
+          cheating.watch(tasks, Policy { slices: tuning.ranking[0].slices, settings }),
+        )
+      )
+    )
+  }
+
   Tuning { textbook, ranking } = tuning
   var rows: List<List<Text>> = [["Rank", "Score", "Slices"]]
   for at, trial in ranking {
@@ -44,13 +62,37 @@ pub fn of_tuning(tasks: Workload, settings: Settings, tuning: Tuning, top: Count
     rows.push(["{at + 1}", slowdown_text(trial.score), slices_text(trial.slices) + note])
   }
 
-  best = ranking[0].slices
+  best = Policy { slices: ranking[0].slices, settings }
+  under_best = cheating.watch(tasks, best)
+  under_textbook = cheating.watch(tasks, Policy { slices: textbook.slices, settings })
   [
-    headline(ranking.size, best),
-    unicode.format_table(rows, [:right, :right, :left]),
+    headline(ranking.size, best.slices),
+    unicode.format_table(rows, [:right, :right, :left])
+      + warning(hidden_suspects(tasks, under_textbook, under_best)),
     "To get these figures again, give `mlfq run` this workload and the policy's options.\n",
-    of_run(tasks, Policy { slices: best, settings }),
+    with_signs(tasks, best, under_best),
   ].join("\n")
+}
+
+// Names the tasks that are suspects under the textbook table, and not under the best one.
+fn hidden_suspects(tasks: Workload, under_textbook: [Signs], under_best: [Signs]) -> List<Text> {
+  claim every name: Text {
+    result.has(name) == any id in 0..tasks.size {
+      tasks[id].name == name and under_textbook[id].is_suspect() and not under_best[id].is_suspect()
+    }
+  }
+
+  var names = List<Text>()
+  for id, task in tasks {
+    if under_textbook[id].is_suspect() and not under_best[id].is_suspect() { names.push(task.name) }
+  }
+
+  names
+}
+
+fn warning(names: [Text]) -> Text {
+  if names.is_empty() { return "" }
+  "\nSuspected under the textbook table, but not the recommended one: {names.join(", ")}\n"
 }
 
 fn headline(tries: Size, best: [times.Span]) -> Text {

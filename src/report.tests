@@ -1,3 +1,4 @@
+import ./cheating { Tally }
 import ./model
 import ./samples { SmallPolicy, SmallWorkload }
 import ./simulation { Event }
@@ -73,4 +74,16 @@ test "every printed verdict agrees with the plain version's" (
   for id, task in tasks {
     expect printed_verdict(report, task.name) == plain_verdict(plain_turns(events, id))
   }
+}
+
+test "either kind of suspect counts, under either table" {
+  few = Tally { yields: 3, late: 3, dodges: 3, time: 30, dodged_time: 27 }
+  many = Tally { yields: 6, late: 6, dodges: 6, time: 60, dodged_time: 54 }
+  cleared = Signs { by_level: [few] }
+  suspects = [Signs { by_level: [many] }, Signs { by_level: [few, few] }]
+  suspect = suspects[each(0, 1)]
+  tasks = workload.parse("a: run 1ms")
+  expect hidden_suspects(tasks, [suspect], [cleared]) == ["a"]
+  expect hidden_suspects(tasks, [suspect], [suspects[each(0, 1)]]) == []
+  expect hidden_suspects(tasks, [cleared], [suspect]) == []
 }

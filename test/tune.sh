@@ -23,3 +23,7 @@ test "$(awk '/SUSPECT/ { print $1 }' tuned)" = miner
 # Here five of the honest compiler's nine yields happen to be dodges.
 "$PROGRAM" run "$desktop" --slices 800us,2.5ms,12ms,200ms --allowance 10 > unlucky
 test "$(awk '/SUSPECT/ { print $1 }' unlucky)" = miner
+
+# A miner whose bursts are cut to fit the textbook table is named, though the winner clears it.
+sed 's/^miner:.*/miner: start 4s, run 9.9ms, repeat 300/' "$desktop" | "$PROGRAM" tune - > fitted
+grep -qx 'Suspected under the textbook table, but not the recommended one: miner' fitted

@@ -91,6 +91,14 @@ fn complain(exit_code: u8, message: Str) -> u8 {
 }
 
 fn main() -> u8 {
+  // Lost output exits with 3.
+  claim if print_timeline failed io.Error or io.write_stdout failed _ { result == 3 }
+
+  // So nothing is printed through the Console, which exits with 101 if it can't write.
+  claim never uses Stdout except [io.write_stdout, io.with_stdout, cli.read, cli.report]
+  claim before cli.read(prints_help: prints_help) { not prints_help }
+  claim before cli.report(stop) { stop.reason is not :help }
+
   given = cli.read<Options>("mlfq") catch e { return cli.report(e) }
   execute(given) catch e {
     return match e {

@@ -15,13 +15,18 @@ import ./tuner
 import ./workload { BadLine, NoTasks, Workload }
 
 // Only `execute` prints, apart from the help.
-claim never uses Stdout except [execute, cli.read, cli.report]
+claim never uses Stdout except [execute, print_help, cli.read, cli.report]
+claim before print_help(_) { not execute called }
 
 data Unreadable { reason: io.Error }
 
 fn load(file: cli.FileOrDash) -> Workload {
   contents = io.reader_or_stdin(file.path()).read_all() catch reason { fail Unreadable { reason } }
   workload.parse(contents)
+}
+
+fn print_help(lines: [LogLine]) {
+  io.write_stdout(lines.map(line => "{line.unquoted()}\n").join(""))
 }
 
 fn print_timeline(tasks: Workload, policy: Policy) {
@@ -90,6 +95,8 @@ fn complain(exit_code: u8, message: Str) -> u8 {
   io.report(exit_code, "mlfq: {system.unquoted_line(message)}")
 }
 
+fn complain_of_lost_output(reason: io.Error) -> u8 { complain(3, "output was lost: {reason}") }
+
 fn main() -> u8 {
   // Lost output exits with 3.
   claim if print_timeline failed io.Error or io.write_stdout failed _ { result == 3 }
@@ -99,7 +106,12 @@ fn main() -> u8 {
   claim before cli.read(prints_help: prints_help) { not prints_help }
   claim before cli.report(stop) { stop.reason is not :help }
 
-  given = cli.read<Options>("mlfq") catch e { return cli.report(e) }
+  given = cli.read<Options>("mlfq", prints_help: false) catch e {
+    if e.reason is not :help { return cli.report(e) }
+    print_help(e.help) catch reason { return complain_of_lost_output(reason) }
+    return 0
+  }
+
   execute(given) catch e {
     return match e {
       BadLine(line) => complain(1, "line {line.number}: {line.problem.message}")
@@ -108,7 +120,7 @@ fn main() -> u8 {
       AllowanceTooLong(_) =>
         complain(2, "--allowance times a slice is too long for the clock, which stops at 2^60us")
       Unreadable(file) => complain(2, "{file.reason}")
-      io.Error(reason) => complain(3, "output was lost: {reason}")
+      io.Error(reason) => complain_of_lost_output(reason)
     }
   }
 

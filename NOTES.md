@@ -1,13 +1,7 @@
 # Notes
 
 ## Open questions
-- The spec doesn't say what the score is. It's the tasks' mean slowdown, as README.md defines it. That needs no weights, and a task can't make itself count for more by yielding often. Should switching have a weight of its own, beyond the delay that it causes? With switches of 100us, the example's best table spends 2% of the time on them.
-- The spec tunes slices, and doesn't say how long an allowance is. It's a whole number of the level's slices, the same at each level. That number and the time between boosts are options, and aren't tuned. Should they be? The example's best score goes from 2.1987 to 2.0371 with `--boost 100ms`.
-- The spec doesn't say how much evidence makes a cheater. README.md has the rule, which can still accuse an honest task whose bursts happen to fit a table. Should it catch these too, at the risk of accusing more?
-  - One whose margin is over a tenth of the turn, such as `dodge 20us` with 100us slices. It shows no signs at all. A yield could also be late within some fixed time of the end.
-  - One whose bursts were cut to fit a table other than the textbook one and the one that `tune` recommends.
-- The tuner only tries tables whose slices never get shorter on the way down, which the spec doesn't ask for. Should it try the others, though there are far more of them? On the example, 1ms,4ms,11ms,2ms scores 2.1918, and the recommended table 2.1987.
-- The spec sets no limit on a run's size, so there's none. Each turn is simulated, for each table, with no sign of progress: tuning `run 1h` takes about 20s, and `run 1y` would take days. Should a run with too many turns be refused?
+None.
 
 ## Rules that must always hold
 1. A task drops a level when it has used up that level's allowance, however many pieces it used it in, and never sooner.
@@ -22,7 +16,6 @@
 
 ## Other rules
 - Time is in whole microseconds, and a finer time in a workload or an option is rounded down.
-- A workload's lines end with LF or CR LF. A CR by itself doesn't end a line, or a comment.
 - An allowance over 2^60 microseconds is a wrong option. `tune` stops for it if any table that it tries has one.
 - Things that happen at the same moment go in this order: the running task stops, then comes a boost, and then tasks wake in the workload's order.
 - A task that wakes on a higher level preempts the running one, which keeps its place and the rest of its turn.

@@ -47,8 +47,17 @@ Each line is a task, and `#` begins a comment. Times are written as `250us`, `1.
 - **Sinking.** A task drops a level when it has used that level's allowance, which is `--allowance` slices' worth. Yielding gives it a new turn, but not a new allowance. Every `--boost`, all tasks go back to the top.
 - **Response time** runs from when a task arrives or wakes until it next runs.
 - **The score** is the mean of the tasks' slowdowns, and lower is better. A slowdown is the time for which a task ran or wanted to, divided by the time that it ran. So a delay matters most to a light task, and a switch counts by the delay that it causes.
-- **Cheating.** A yield is *late* if it's in a turn's last tenth. It's a *dodge* if the task then waits for less time than it had run in that turn. A task is a suspect on a level where it dodged at least 5 times, in turns that took at least half of its time there. Where no single level makes it one, the same test is applied to its levels added together, and the verdict is `SUSPECT across levels`. A turn that a boost cut short doesn't count. These are signs and not proof, and they're about the table that was run: bursts that were cut to fit another table won't show.
-- **The search** starts from a textbook table and a grid, and then tries the neighbors of the best so far. It may miss a better table that it didn't try, so raise `--tries` to look harder. It never tries one whose slices get shorter on the way down. The example's 1,000 tries take about 0.1s on four cores.
+- **Cheating.** A yield is *late* if it's in a turn's last tenth. It's a *dodge* if the task then waits for less time than it had run in that turn. A task is a suspect on a level where it dodged at least 5 times, in turns that took at least half of its time there. Where no single level makes it one, the same test is applied to its levels added together, and the verdict is `SUSPECT across levels`. A turn that a boost cut short doesn't count.
+- **The search** starts from a textbook table and a grid, and then tries the neighbors of the best so far. It may miss a better table that it didn't try, so raise `--tries` to look harder. The example's 1,000 tries take about 0.1s on four cores.
+
+## Limits
+- **Signs of cheating aren't proof.** An honest task whose bursts happen to fit a table can be a suspect. A cheater whose margin is over a tenth of the turn, such as `dodge 20us` with 100us slices, shows no signs. `run` judges only the table that it's given, and `tune` the recommended and textbook ones, so bursts that were cut to fit some other table may show none.
+- **Switching has no weight of its own** in the score. With switches of 100us, the example's best table spends 2% of the time on them.
+- **Only the slices are tuned.** The allowance and the time between boosts are options. An allowance is a whole number of slices, the same at each level.
+- **The search never tries slices that get shorter on the way down,** though such a table may score better. `run` takes any table.
+- **The time taken grows with turns and tries,** since each turn is simulated for each table. A run that fits the clock isn't refused for its length, and shows no progress. Tuning `run 1h` takes about 20s, and `run 1y` would take days.
+- **A long task name pads every row** of the tables that it's in.
+- **A workload's lines end with LF or CR LF.** A CR by itself doesn't end a line, or a comment.
 
 ## What's proved, and what's tested
 ### Proved

@@ -82,6 +82,10 @@ These hold for every workload and policy. They don't say that a run ends, or tha
 **Cheating.**
 - A yield is late exactly when some of its turn is left, but no more than a tenth. It's a dodge exactly when it's late, and the task then waits for less time than it ran.
 - Adding a yield to a task's tallies counts it once, on its own level. The suspect levels are exactly those with at least 5 dodges, whose turns took at least half of the tally's time. Adding up that time is only tested.
+- Given its tallies, a task's verdict is "not suspected" exactly when it meets that test neither on a level nor on all levels together. It's `SUSPECT across levels` exactly when it meets it only on all of them together.
+- The tasks that `tune` warns of are exactly the suspects under the textbook table that aren't suspects under the recommended one, with the same settings. Which table is the textbook one is only tested. So is writing the line: its words, its place, the names' order, and that it's left out when there are none.
+
+**Lost output.** If writing a report, a trace or the help fails, the exit code is 3, unless a closed pipe has already ended the tool.
 
 ### Only tested
 - The rest of the simulation: when a turn ends, and so that a slice is kept to at all, which tasks go to the back of a queue, the order of tasks that wake together, and that each yield comes where the workload says, with the right details. Generated workloads are compared with a plain version that goes one microsecond at a time, and with the same workloads stretched to long times.
@@ -90,6 +94,7 @@ These hold for every workload and policy. They don't say that a run ends, or tha
 - That a pick takes constant time. It has no loop, and a script runs 100,000 tasks under a time limit.
 - That the printed options read back as the same policy, which is the last link in a rerun. Tests give `run` the line that `tune` printed, and compare the output.
 - Which tables the search tries, and how good its best is.
+- That each task's row has its own verdict, from the right tallies. Printed verdicts are compared with ones that are worked out from the plain version.
 - That suspicion depends only on what a task does. Generated workloads are rewritten as the plain bursts that they ran, and have to show the same signs.
 - Reading workloads and options, and how the figures are laid out.
 

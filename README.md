@@ -85,7 +85,7 @@ These hold for every workload and policy. They don't say that a run ends, or tha
 - Given its tallies, a task's verdict is "not suspected" exactly when it meets that test neither on a level nor on all levels together. It's `SUSPECT across levels` exactly when it meets it only on all of them together.
 - The tasks that `tune` warns of are exactly the suspects under the textbook table that aren't suspects under the recommended one, with the same settings. Which table is the textbook one is only tested. So is writing the line: its words, its place, the names' order, and that it's left out when there are none.
 
-**Lost output.** If writing a report, a trace or the help fails, the exit code is 3, unless a closed pipe has already ended the tool.
+**Lost output.** If writing a report or the help fails, the exit code is 3. That a lost trace gives 3 is only tested.
 
 ### Only tested
 - The rest of the simulation: when a turn ends, and so that a slice is kept to at all, which tasks go to the back of a queue, the order of tasks that wake together, and that each yield comes where the workload says, with the right details. Generated workloads are compared with a plain version that goes one microsecond at a time, and with the same workloads stretched to long times.

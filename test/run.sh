@@ -35,7 +35,8 @@ expect_text err 'output was lost'
 expect_exit 0 "$PROGRAM" --help
 expect_text out usage
 
-for request in --help -h help 'help run' 'run --help' 'tune --help'; do
+for request in --help -h help 'help run' 'run --help' 'tune --help' \
+  'run tasks --slices 5ms --trace'; do
   expect_exit 3 sh -c "\"\$PROGRAM\" $request > /dev/full"
   expect_text err 'output was lost'
 done

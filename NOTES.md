@@ -8,15 +8,20 @@ None.
 2. Every boost lifts every task to the top level, whether it's running, queued or waiting.
 3. The task that runs is the first in the highest queue that isn't empty, and finding it takes constant time.
 4. No task is lost or starved: each gets exactly the processor time that it asked for.
-5. The recommended table has the best score of those tried.
-6. Rerunning the recommended table gives exactly the printed figures.
+5. The recommendation has the best score of all that were tried, so it's never worse than tuning any one of its pairs of an allowance and a boost alone. Fewer missed runs is better, and slowdown decides between equal counts.
+6. Rerunning the printed policy gives exactly the printed figures, misses included.
 7. A task is suspected of cheating only for what it does, and never for how the workload describes it.
 8. A task is a suspect exactly when it meets the test on one level or on all levels together. The test is at least 5 dodges, in turns that took at least half of its time.
-9. `tune`'s warning names exactly the tasks that `run` suspects under the textbook table and doesn't under the recommended one.
+9. `tune`'s warning names exactly the tasks that `run` suspects under the textbook table and doesn't under the recommended one, both with the winning allowance and boost.
+10. A run counts as missed exactly when it took longer than its task's deadline, however many pieces it ran in. It's timed from when the task became ready for it until its computing is complete, and a dodge doesn't restart that clock.
+11. Deadlines never change a schedule.
+12. Each pair of an allowance and a boost gets the very search that it would get alone.
 
 ## Other rules
 - Time is in whole microseconds, and a finer time in a workload or an option is rounded down.
-- An allowance over 2^60 microseconds is a wrong option. `tune` stops for it if any table that it tries has one.
+- An allowance over 2^60 microseconds is a wrong option. `tune` stops for it if any table that it tries has one, under any pair. It also stops if any of its runs would pass the clock's limit.
+- Values in a list are compared after rounding, so `--boost 1us,1.5us` is one boost. `run` refuses even a list that repeats one value, such as `--allowance 2,2`.
+- Like `start`, a `deadline` can't come between a `run` and its `wait`.
 - Things that happen at the same moment go in this order: the running task stops, then comes a boost, and then tasks wake in the workload's order.
 - A task that wakes on a higher level preempts the running one, which keeps its place and the rest of its turn.
 - A turn ends early if the allowance runs out. On the bottom level, the allowance then starts again.
@@ -25,7 +30,7 @@ None.
 - A task with `dodge` uses the whole of a turn that's no longer than its margin.
 - A yield at the very end of a turn isn't late, since the task used the whole turn.
 - The tuner's slices are `--shortest`, `--longest` and round numbers about 12% apart between them. `run` takes any table.
-- The textbook table starts at the first of those lengths from 10ms up, about doubles at each level, and stops at `--longest`. It's tried first, and is always listed.
-- Each slowdown is rounded to four places, and then so is their mean. Of tables with the same score, the one that was tried first wins.
+- The textbook table starts at the first of those lengths from 10ms up, about doubles at each level, and stops at `--longest`. Each pair tries it first, and the winning pair's is always listed.
+- Each slowdown is rounded to four places, and then so is their mean. Ties go to the earlier allowance in its list, then the earlier boost, and then the table that was tried first.
 - The same workload and options always give the same output, on any number of cores.
 - A trace may show several boosts with nothing between them as one, the last.

@@ -41,6 +41,7 @@ Each line is a task, and `#` begins a comment. Times are written as `250us`, `1.
 | `start TIME` | arrives at this time, and not at 0 |
 | `repeat N` | goes through its runs and waits N times |
 | `dodge TIME` | cheats: it yields when this much of a turn is left, and is ready again at once |
+| `deadline TIME` | should complete each run within this long of becoming ready for it |
 
 ## How it works
 - **Queues.** There's one processor, and up to 64 levels. The highest task that's ready runs, and tasks on one level take turns of one slice.

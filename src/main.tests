@@ -145,6 +145,10 @@ test "yields, late ones and dodges each have their own column" with scenarios {
 test "a workload that can't be run exits with 1" with scenarios {
   (input, message) = each(
     ("a: run 1ms\nb: run 5", "line 2: expected a time, such as 250us, 1.5ms or 2s"),
+    (
+      "a: run 1ms, deadline 2ms\nb: deadline 2ms, run 1ms, deadline 3ms\n",
+      "line 2: only `run` and `wait` can be given more than once",
+    ),
     ("", "the workload has no tasks"),
     (
       "a: run 1us, wait 30000y, repeat 3",

@@ -21,6 +21,8 @@ pub data SmallTask {
 
 pub data SmallWorkload { first: SmallTask, others: [SmallTask?; 5] }
 
+pub data SmallDeadlines { by_task: [Period?; 6] }
+
 pub data SmallPolicy {
   top: Short,
   lower: [Short?; 3],
@@ -45,6 +47,12 @@ pub fn SmallWorkload.tasks(self) -> Workload {
     if other is some(small) { tasks.push(small.task("t{tasks.size}")) }
   }
 
+  tasks
+}
+
+pub fn SmallWorkload.tasks_with(self, deadlines: SmallDeadlines) -> Workload {
+  var tasks = @tasks()
+  for id in 0..tasks.size { tasks[id].deadline = deadlines.by_task[id] }
   tasks
 }
 

@@ -1,7 +1,7 @@
 import random
 import ./model
 import ./policy { AllowanceTooLong }
-import ./samples { SmallPolicy, SmallWorkload }
+import ./samples { SmallDeadlines, SmallPolicy, SmallWorkload }
 import ./times { TooLong }
 
 fn events(tasks: Workload, policy: Policy) -> List<(Int, Event)> {
@@ -29,6 +29,15 @@ fn joined(events: [(Int, Event)]) -> List<(Int, Event)> {
 test "the simulation agrees with the plain version" (tasks: SmallWorkload, policy: SmallPolicy) {
   expect joined(events(tasks.tasks(), policy.policy()))
     == joined(model.events(tasks.tasks(), policy.policy()))
+}
+
+test "deadlines never change a schedule" (
+  tasks: SmallWorkload,
+  deadlines: SmallDeadlines,
+  policy: SmallPolicy,
+) {
+  expect events(tasks.tasks_with(deadlines), policy.policy())
+    == events(tasks.tasks(), policy.policy())
 }
 
 // The small workloads have at most six tasks and four levels.

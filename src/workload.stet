@@ -14,7 +14,8 @@ pub data Task {
   bursts: List<Burst>,
   start: Time = 0,
   repeat: Count = 1,
-  dodge: Span? = none,  // A cheater yields, with no wait, when this much of a turn is left.
+  dodge: Span? = none,     // A cheater yields, with no wait, when this much of a turn is left.
+  deadline: Span? = none,  // The most that each run may take. The scheduler doesn't look at it.
 } where bursts.size > 0
 
 // When the task would finish if nothing delayed it. It fails if that's past the clock's limit.
@@ -35,7 +36,7 @@ pub table Problem | message: Str {
   no_colon        | "expected a name and a colon, as in `editor: run 2ms, wait 60ms`"
   bad_name        | "a name is made of ASCII letters, digits, `_`, `-` and `.`"
   repeated_name   | "an earlier task has this name"
-  bad_clause      | "expected `run`, `wait`, `start`, `repeat` or `dodge` and a value, between commas"
+  bad_clause      | "expected `run`, `wait`, `start`, `repeat`, `dodge` or `deadline` and a value, between commas"
   bad_time        | "expected a time, such as 250us, 1.5ms or 2s"
   zero_time       | "the time has to be at least 1us"
   bad_count       | "`repeat` takes a whole number, from 1 up"
@@ -73,7 +74,7 @@ fn parse_task(line: [u8]) -> Task {
   if name.is_empty() or name.skip(0, name_characters) < name.size { fail Problem.bad_name }
 
   var bursts = List<Burst>(), follows_run = false
-  var start: Time? = none, repeat: Count? = none, dodge: Span? = none
+  var start: Time? = none, repeat: Count? = none, dodge: Span? = none, deadline: Span? = none
   for clause in clauses.split(',') {
     [keyword, value] = clause.words().list() else fail Problem.bad_clause
     match keyword {
@@ -83,6 +84,7 @@ fn parse_task(line: [u8]) -> Task {
       "start" => set_once(edit start, parse_time(value))
       "repeat" => set_once(edit repeat, parse_count(value))
       "dodge" => set_once(edit dodge, parse_span(value))
+      "deadline" => set_once(edit deadline, parse_span(value))
       else => fail Problem.bad_clause
     }
 
@@ -90,7 +92,7 @@ fn parse_task(line: [u8]) -> Task {
   }
 
   if bursts.is_empty() { fail Problem.no_run }
-  Task { name, bursts, start: start else 0, repeat: repeat else 1, dodge }
+  Task { name, bursts, start: start else 0, repeat: repeat else 1, dodge, deadline }
 }
 
 fn set_once<T>(edit setting: T?, take value: T) {

@@ -18,6 +18,21 @@ test "comments, blank lines, CR LF and a byte-order mark are skipped" {
 
 test "a cheater says how early it yields" { expect parse("a: run 1s, dodge 20us")[0].dodge == 20 }
 
+test "a deadline can go wherever a start can" {
+  clauses = each(
+    "deadline 5ms, run 1ms, wait 2ms, run 3ms",
+    "run 1ms, wait 2ms, deadline 5ms, run 3ms",
+    "run 1ms, wait 2ms, run 3ms, deadline 5ms",
+  )
+
+  bursts: List<Burst> = [Burst { run: 1000, wait: 2000 }, Burst { run: 3000 }]
+  expect parse("a: {clauses}") == [Task { name: "a", bursts, deadline: 5000 }]
+}
+
+test "an impossible deadline is accepted" {
+  expect parse("a: run 1s, deadline 1us")[0].deadline == 1
+}
+
 test "a workload needs a task" {
   expect parse(each("", "\n", "# a: run 1ms")) fails NoTasks {}
 }
@@ -41,6 +56,14 @@ test "a mistake is reported with its line" {
     ("b: run 1ms, wait 1ms, wait 1ms", Problem.stray_wait),
     ("b: start 1s", Problem.no_run),
     ("b: run 1ms, dodge 0us", Problem.zero_time),
+    ("b: run 1ms, deadline", Problem.bad_clause),
+    ("b: run 1ms, deadline 5", Problem.bad_time),
+    ("b: run 1ms, deadline -5ms", Problem.bad_time),
+    ("b: run 1ms, deadline 0us", Problem.zero_time),
+    ("b: run 1ms, deadline 0.9us", Problem.zero_time),
+    ("b: deadline 2ms, run 1ms, deadline 3ms", Problem.repeated_clause),
+    ("b: run 1ms, deadline 2ms, wait 1ms", Problem.stray_wait),
+    ("b: deadline 2ms", Problem.no_run),
   )
 
   expect parse("a: run 1ms\n\n{line}\n") fails BadLine { number: 3, problem }

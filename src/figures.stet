@@ -1,5 +1,7 @@
 // Adds up a simulation's events into the figures that are printed, and scores them.
+import ./deadlines { Stopwatch }
 import ./policy { Policy }
+import ./queues { TaskId }
 import ./simulation
 import ./times { Time }
 import ./workload { Workload }
@@ -22,13 +24,35 @@ pub data TaskFigures {
   finished_at: Time = 0,
 }
 
-pub data Figures { tasks: List<TaskFigures>, computed_by_level: List<Int> }
+pub data Figures {
+  tasks: List<TaskFigures>,
+  computed_by_level: List<Int>,
+  stopwatches: Map<TaskId, Stopwatch> = Map(),  // Only the tasks that have deadlines, in order.
+}
 
 data LastWake { at: Time = 0, has_run: Bool = false }
 
 pub fn measure(workload: Workload, policy: Policy) -> Figures {
   claim before simulation.run(simulated, under, _) { simulated == workload and under == policy }
 
+  // With no deadlines, the loop is compiled without the stopwatches. Even testing for them at each
+  // stop made `tune` 7% slower.
+  var stopwatches = deadlines.stopwatches(workload)
+  if stopwatches.is_empty() {
+    return add_up(workload, policy, (_, _, _) => {})
+  }
+
+  found = add_up(workload, policy, (task, at, computed) => {
+    if edit stopwatches.get(task) is some(stopwatch) {
+      stopwatch.note_stop(workload[task].bursts, at, computed)
+    }
+  })
+
+  Figures { ..found, stopwatches }
+}
+
+// Calls `on_stop` whenever a task yields or finishes, with the time and all that it has computed.
+inline fn add_up(workload: Workload, policy: Policy, on_stop: fn(TaskId, Time, Int)) -> Figures {
   var tasks = List.filled(workload.size, TaskFigures {})
   var wakes = List.filled(workload.size, LastWake {})
   var computed_by_level = List.filled(policy.slices.size, 0)
@@ -42,10 +66,14 @@ pub fn measure(workload: Workload, policy: Policy) -> Figures {
       computed_by_level[level] += time
     }
     :dropped(task, _) => tasks[task].drops += 1
-    :yielded(task, _) => tasks[task].active += at - wakes[task].at
+    :yielded(task, _) => {
+      tasks[task].active += at - wakes[task].at
+      on_stop(task, at, tasks[task].computed)
+    }
     :finished(task) => {
       tasks[task].active += at - wakes[task].at
       tasks[task].finished_at = at
+      on_stop(task, at, tasks[task].computed)
     }
     :turn_ended(_) | :boosted => {}
   })

@@ -392,3 +392,26 @@ test "the options that are left out have their defaults, in tune as in run" with
     expect run_command("tune pair") == run_command("tune pair {search} {settings}")
   })
 }
+
+test "the tasks that have deadlines are listed in order, with plain counts" with scenarios {
+  input = """
+    zed: run 2us, wait 1ms, repeat 1200, deadline 1us
+    plain: start 2s, run 1ms
+    abe: start 3s, run 1ms, deadline 1s
+    """
+
+  deadlines = """
+
+
+    Task  Deadline  Runs  Missed  Slowest
+    zed        1us  1200    1200     12us
+    abe         1s     1       0   1.01ms
+
+    No signs of cheating: no task yielded late.
+
+    """
+
+  with_tool(
+    () => expect run_command("run - --slices 1ms", input: input).stdout.ends_with(deadlines)
+  )
+}

@@ -25,7 +25,7 @@ fn with_signs(tasks: Workload, policy: Policy, signs: [Signs]) -> Text {
   [
     summary(policy, found),
     level_table(policy, found),
-    task_table(tasks, found),
+    task_table(tasks, found) + deadline_table(tasks, found),
     cheating_table(tasks, signs),
   ].join("\n")
 }
@@ -166,6 +166,24 @@ fn task_table(tasks: Workload, found: Figures) -> Text {
   }
 
   numeric_table(rows)
+}
+
+// Lists the tasks that have deadlines, after a blank line. It's empty if there are none.
+fn deadline_table(tasks: Workload, found: Figures) -> Text {
+  if found.stopwatches.is_empty() { return "" }
+
+  var rows: List<List<Text>> = [["Task", "Deadline", "Runs", "Missed", "Slowest"]]
+  for id, stopwatch in found.stopwatches {
+    rows.push([
+      tasks[id].name,
+      times.format(stopwatch.deadline),
+      "{stopwatch.runs}",
+      "{stopwatch.missed}",
+      times.format(stopwatch.slowest),
+    ])
+  }
+
+  "\n" + numeric_table(rows)
 }
 
 // Lists only the tasks that have yielded late.

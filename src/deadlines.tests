@@ -80,4 +80,9 @@ test "runs and misses agree with the plain version's" (
 
   found = figures.measure(tasks, policy.policy())
   expect found.stopwatches.map((id, watch) => (Int(id), watch.counts())) == expected
+  expect found.score().missed == expected.sum(((_, counts)) => counts.1)
+
+  // The other figures are what they'd be with no deadlines.
+  expect figures.Figures { ..found, stopwatches: Map() }
+    == figures.measure(small.tasks(), policy.policy())
 }

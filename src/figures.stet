@@ -12,6 +12,15 @@ pub type Slowdown = i128
 
 pub const no_slowdown = 10_000
 
+// Lower is better. The fields are compared in this order, so fewer missed runs beats any slowdown.
+pub data Score { missed: Int, slowdown: Slowdown }
+
+pub Score is Ordered
+
+pub spec fn Score.is_no_worse_than(self, other: Score) -> Bool {
+  @missed < other.missed or (@missed == other.missed and @slowdown <= other.slowdown)
+}
+
 // A response is the time from a wake-up until the task next runs.
 pub data TaskFigures {
   computed: Int = 0,
@@ -96,12 +105,16 @@ pub fn TaskFigures.slowdown(self) -> Slowdown {
   rounded_ratio(i128(@active) * no_slowdown, @computed)
 }
 
-// The score is the mean slowdown, and lower is better. Each task counts once, however often it
-// wakes, so a cheater can't steer the tuner toward itself by yielding more.
-pub fn Figures.score(self) -> Slowdown {
-  claim is_nearest(result, @tasks.sum(task => task.slowdown()), @tasks.size)
+// Adds up the missed runs, and takes the mean slowdown. Each task counts once in that, however
+// often it wakes, so a cheater can't steer the tuner toward itself by yielding more.
+pub fn Figures.score(self) -> Score {
+  claim is_nearest(result.slowdown, @tasks.sum(task => task.slowdown()), @tasks.size)
+  claim result.missed == @stopwatches.values().sum(stopwatch => stopwatch.missed)
 
-  rounded_ratio(@tasks.sum(task => task.slowdown()), @tasks.size)
+  Score {
+    missed: @stopwatches.values().sum(stopwatch => stopwatch.missed),
+    slowdown: rounded_ratio(@tasks.sum(task => task.slowdown()), @tasks.size),
+  }
 }
 
 pub fn Figures.switches(self) -> Int { @tasks.sum(task => task.switches) }

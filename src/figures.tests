@@ -45,17 +45,17 @@ test "the figures of a run that was worked out by hand" {
   expect figures.switches() == 5 and figures.elapsed() == 26
   expect figures.tasks[1].mean_response() == 5
   expect figures.tasks.map(task => task.slowdown()) == [15_294, 35_000]
-  expect figures.score() == 25_147
+  expect figures.score() == Score { missed: 0, slowdown: 25_147 }
 }
 
 test "a task that's alone, with free switches, isn't slowed" {
-  expect measure(workload.parse("a: run 70us, wait 1s, repeat 9"), policy_with(0)).score()
+  expect measure(workload.parse("a: run 70us, wait 1s, repeat 9"), policy_with(0)).score().slowdown
     == no_slowdown
 }
 
 test "the greatest slowdown still fits" {
   figures = measure(workload.parse("a: run 1us"), policy_with(times.max_time - 1))
-  expect figures.score() == i128(times.max_time) * no_slowdown
+  expect figures.score().slowdown == i128(times.max_time) * no_slowdown
 }
 
 test "each task's life is all accounted for" (small_workload: SmallWorkload, small: SmallPolicy) {
@@ -114,7 +114,10 @@ test "the figures agree with the plain version's" (workload: SmallWorkload, smal
   )
   expect figures.elapsed() == events[events.size - 1].0
   expect figures.switches() == events.count(((_, event)) => event is :switched(_))
-  expect figures.score() >= no_slowdown
+  expect figures.score().slowdown >= no_slowdown
 }
 
 expect [14, 15, 16].map(amount => rounded_ratio(amount, 10)) == [1, 2, 2]
+
+expect Score { missed: 1, slowdown: 90_000 } < Score { missed: 2, slowdown: 10_000 }
+expect Score { missed: 2, slowdown: 10_000 } < Score { missed: 2, slowdown: 10_001 }

@@ -1,6 +1,6 @@
 // These tests run the real main on a simulated machine.
 import server/scenarios { CommandResult, run_command }
-import ./samples { SmallPolicy, SmallWorkload }
+import ./samples { SmallDeadlines, SmallPolicy, SmallWorkload }
 import ./times { Span }
 import ./workload { Count, Task }
 
@@ -293,7 +293,8 @@ test "tune adds no warning when it recommends the textbook table" with scenarios
 fn task_line(task: Task) -> Text {
   bursts = task.bursts.map(burst => "run {burst.run}us, wait {burst.wait}us").join(", ")
   dodge = if task.dodge is some(margin) { ", dodge {margin}us" } else { "" }
-  "{task.name}: start {task.start}us, {bursts}, repeat {task.repeat}{dodge}\n"
+  deadline = if task.deadline is some(limit) { ", deadline {limit}us" } else { "" }
+  "{task.name}: start {task.start}us, {bursts}, repeat {task.repeat}{dodge}{deadline}\n"
 }
 
 // Returns the rest of the first line that begins with the label.
@@ -305,6 +306,14 @@ fn after_label(output: Str, label: Str) -> Str {
   panic("no line has that label")
 }
 
+// Splits a row of the ranking, whose cells are at least two spaces apart.
+fn ranking_cells(row: Str) -> List<Text> {
+  row.trim_suffix(" (the textbook table)")
+    .split_text("  ")
+    .map(cell => "{cell.trim()}")
+    .filter(cell => not cell.is_empty())
+}
+
 // Tunes the workload, and runs it again with the options that were printed. `settings` has to be
 // written as the tool writes it.
 fn expect_same_rerun(input: Str, search: Str, settings: Str) {
@@ -312,7 +321,7 @@ fn expect_same_rerun(input: Str, search: Str, settings: Str) {
   rerun = run_command("run - {after_label(tuned, "Policy")}", input: input)
   expect rerun.exit_code == 0 and tuned.ends_with("options.\n\n{rerun.stdout}")
 
-  [score, slices, ..] = after_label(tuned, "   1 ").words().list() else panic("no first rank")
+  [score, .., slices] = ranking_cells(after_label(tuned, "   1 ")) else panic("no first rank")
   expect after_label(tuned, "Tried").ends_with("recommend {slices}.")
   expect after_label(rerun.stdout, "Score").starts_with("{score} ")
   expect after_label(rerun.stdout, "Policy") == "--slices {slices} {settings}"
@@ -325,9 +334,10 @@ fn settings_text(small: SmallPolicy) -> Text {
 
 test "rerunning the recommended table gives exactly the printed figures" (
   tasks: SmallWorkload,
+  deadlines: SmallDeadlines,
   small: SmallPolicy,
 ) with scenarios {
-  input = tasks.tasks().map(task => task_line(task)).join("")
+  input = each(tasks.tasks(), tasks.tasks_with(deadlines)).map(task => task_line(task)).join("")
   search = "--levels {small.policy().slices.size} --shortest 1us --longest 50us --tries 20"
   with_tool(() => expect_same_rerun(input, search, settings_text(small)))
 }
@@ -414,4 +424,140 @@ test "the tasks that have deadlines are listed in order, with plain counts" with
   with_tool(
     () => expect run_command("run - --slices 1ms", input: input).stdout.ends_with(deadlines)
   )
+}
+
+test "run counts the runs that take longer than their deadlines" with scenarios {
+  arguments = "run - --slices 10ms --allowance 2 --boost 1s --switch-cost 10us"
+  input = """
+    exact: run 2ms, deadline 2.01ms
+    plain: run 1ms
+    over: run 1ms, deadline 4.029ms
+    never: start 10ms, run 1ms, wait 5ms, run 3ms, repeat 2, deadline 2ms
+    """
+
+  stdout = """
+    Policy     --slices 10ms --allowance 2 --boost 1s --switch-cost 10us
+    Score      3 missed, 2.2641 (the tasks' mean slowdown, where 1 is ideal)
+    Elapsed    28.01ms
+    Computing  12ms (42.84%)
+    Switching  40us (0.14%) in 4 switches
+    Idle       15.97ms (57.02%)
+
+    Level  Slice  Allowance  Computed    Share
+    0       10ms       20ms      12ms  100.00%
+
+    Task   Computed  Finished  Mean response  Worst response  Slowdown  Switches  Drops
+    exact       2ms    2.01ms           10us            10us    1.0050         1      0
+    plain       1ms    3.02ms         2.02ms          2.02ms    3.0200         1      0
+    over        1ms    4.03ms         3.03ms          3.03ms    4.0300         1      0
+    never       8ms   28.01ms            3us            10us    1.0013         1      0
+
+    Task   Deadline  Runs  Missed  Slowest
+    exact    2.01ms     1       0   2.01ms
+    over    4.029ms     1       1   4.03ms
+    never       2ms     4       2      3ms
+
+    No signs of cheating: no task yielded late.
+
+    """
+
+  with_tool(() => expect run_command(arguments, input: input) == CommandResult { stdout })
+}
+
+test "a cheater's run is timed whole, across its dodges" with scenarios {
+  arguments = "run - --slices 1ms,2ms --allowance 2 --boost 1s --switch-cost 10us"
+  input = """
+    sly: run 5ms, wait 2ms, repeat 2, dodge 20us, deadline 8ms
+    hog: run 6ms
+    """
+
+  stdout = """
+    Policy     --slices 1ms,2ms --allowance 2 --boost 1s --switch-cost 10us
+    Score      1 missed, 1.6429 (the tasks' mean slowdown, where 1 is ideal)
+    Elapsed    18.09ms
+    Computing  16ms (88.45%)
+    Switching  90us (0.50%) in 9 switches
+    Idle       2ms (11.06%)
+
+    Level  Slice  Allowance  Computed   Share
+    0        1ms        2ms       4ms  25.00%
+    1        2ms        4ms      12ms  75.00%
+
+    Task  Computed  Finished  Mean response  Worst response  Slowdown  Switches  Drops
+    sly       10ms   18.09ms          407us          2.02ms    1.6090         5      1
+    hog        6ms   10.06ms            1ms             1ms    1.6767         4      1
+
+    Task  Deadline  Runs  Missed  Slowest
+    sly        8ms     2       1  11.09ms
+
+    Signs of cheating  Yields  Late  Dodges  Verdict
+    sly                     9     6       6  SUSPECT across levels
+    A late yield is in a turn's last tenth. It's a dodge if the task then waits less than it ran.
+    A suspect has at least 5 dodges, in turns that took at least half of its time, on a level or overall.
+
+    """
+
+  with_tool(() => expect run_command(arguments, input: input) == CommandResult { stdout })
+}
+
+test "tune prefers fewer misses to a lower slowdown" with scenarios {
+  arguments = "tune - --levels 1 --shortest 9ms --longest 10ms"
+  input = """
+    a: run 9.5ms
+    audio: run 8ms, deadline 17.5ms
+    """
+
+  stdout = """
+    Tried 2 tables, and recommend 9ms.
+
+    Rank             Score  Slices
+       1  0 missed, 1.9864  9ms
+       2  1 missed, 1.5956  10ms (the textbook table)
+
+    To get these figures again, give `mlfq run` this workload and the policy's options.
+
+    Policy     --slices 9ms --allowance 2 --boost 1s --switch-cost 10us
+    Score      0 missed, 1.9864 (the tasks' mean slowdown, where 1 is ideal)
+    Elapsed    17.53ms
+    Computing  17.5ms (99.83%)
+    Switching  30us (0.17%) in 3 switches
+    Idle       0us (0.00%)
+
+    Level  Slice  Allowance  Computed    Share
+    0        9ms       18ms    17.5ms  100.00%
+
+    Task   Computed  Finished  Mean response  Worst response  Slowdown  Switches  Drops
+    a         9.5ms   17.53ms           10us            10us    1.8453         2      0
+    audio       8ms   17.02ms         9.02ms          9.02ms    2.1275         1      0
+
+    Task   Deadline  Runs  Missed  Slowest
+    audio    17.5ms     1       0  17.02ms
+
+    No signs of cheating: no task yielded late.
+
+    """
+
+  with_tool(() => expect run_command(arguments, input: input) == CommandResult { stdout })
+}
+
+test "tune says so when no table meets every deadline, and still exits with 0" with scenarios {
+  ranking = """
+    Tried 1 table, and recommend 10ms.
+    No table that was tried meets every deadline.
+
+    Rank                Score  Slices
+       1  1200 missed, 1.0042  10ms (the textbook table)
+
+    To get these figures again, give `mlfq run` this workload and the policy's options.
+
+
+    """
+
+  input = "a: run 2us, repeat 1200, deadline 1us"
+  with_tool(() => {
+    figures = run_command("run - --slices 10ms", input: input).stdout
+    expect figures.contains("\nScore      1200 missed, 1.0042 (")
+    expect run_command("tune - --levels 1 --tries 1", input: input)
+      == CommandResult { stdout: ranking + figures }
+  })
 }

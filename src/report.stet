@@ -1,10 +1,10 @@
 // Lays out a run's figures for a person to read.
 import unicode
 import ./cheating { Signs }
-import ./figures { Figures, Slowdown, no_slowdown, rounded_ratio }
+import ./figures { Figures, Score, Slowdown, no_slowdown, rounded_ratio }
 import ./policy { Policy, Settings }
 import ./times
-import ./tuner { Tuning }
+import ./tuner { Trial, Tuning }
 import ./workload { Count, Workload }
 
 // Runs the workload, and describes what happened.
@@ -13,7 +13,7 @@ pub fn of_run(tasks: Workload, policy: Policy) -> Text {
   claim before figures.measure(measured, under) { measured == tasks and under == policy }
   claim before cheating.watch(watched, under) { watched == tasks and under == policy }
   claim if succeeds {
-    result.starts_with(summary(policy, figures.measure(tasks, policy)))
+    result.starts_with(summary(tasks, policy, figures.measure(tasks, policy)))
   }
 
   with_signs(tasks, policy, cheating.watch(tasks, policy))
@@ -23,7 +23,7 @@ pub fn of_run(tasks: Workload, policy: Policy) -> Text {
 fn with_signs(tasks: Workload, policy: Policy, signs: [Signs]) -> Text {
   found = figures.measure(tasks, policy)
   [
-    summary(policy, found),
+    summary(tasks, policy, found),
     level_table(policy, found),
     task_table(tasks, found) + deadline_table(tasks, found),
     cheating_table(tasks, signs),
@@ -34,7 +34,7 @@ fn with_signs(tasks: Workload, policy: Policy, signs: [Signs]) -> Text {
 pub fn of_tuning(tasks: Workload, settings: Settings, tuning: Tuning, top: Count) -> Text {
   // The first in the ranking is the one that's recommended, and the one whose figures are printed.
   claim if succeeds {
-    result.starts_with(headline(tuning.ranking.size, tuning.ranking[0].slices))
+    result.starts_with(headline(tuning.ranking.size, tuning.ranking[0]))
   }
 
   claim if succeeds {
@@ -55,18 +55,19 @@ pub fn of_tuning(tasks: Workload, settings: Settings, tuning: Tuning, top: Count
   }
 
   Tuning { textbook, ranking } = tuning
+  shows_misses = has_deadlines(tasks)
   var rows: List<List<Text>> = [["Rank", "Score", "Slices"]]
   for at, trial in ranking {
     if at >= top and trial != textbook { continue }
     note = if trial == textbook { " (the textbook table)" } else { "" }
-    rows.push(["{at + 1}", slowdown_text(trial.score), slices_text(trial.slices) + note])
+    rows.push(["{at + 1}", score_text(trial.score, shows_misses), slices_text(trial.slices) + note])
   }
 
   best = Policy { slices: ranking[0].slices, settings }
   under_best = cheating.watch(tasks, best)
   under_textbook = cheating.watch(tasks, Policy { slices: textbook.slices, settings })
   [
-    headline(ranking.size, best.slices),
+    headline(ranking.size, ranking[0]),
     unicode.format_table(rows, [:right, :right, :left])
       + warning(hidden_suspects(tasks, under_textbook, under_best)),
     "To get these figures again, give `mlfq run` this workload and the policy's options.\n",
@@ -95,8 +96,10 @@ fn warning(names: [Text]) -> Text {
   "\nSuspected under the textbook table, but not the recommended one: {names.join(", ")}\n"
 }
 
-fn headline(tries: Size, best: [times.Span]) -> Text {
-  "Tried {tries.with_noun("table", "tables")}, and recommend {slices_text(best)}.\n"
+// No table misses fewer runs than the best one.
+fn headline(tries: Size, best: Trial) -> Text {
+  "Tried {tries.with_noun("table", "tables")}, and recommend {slices_text(best.slices)}.\n"
+    + if best.score.missed > 0 { "No table that was tried meets every deadline.\n" } else { "" }
 }
 
 // Returns the options with which `run` uses exactly this policy.
@@ -111,15 +114,16 @@ pub fn slices_text(slices: [times.Span]) -> Text {
   slices.map(slice => times.format(slice)).join(",")
 }
 
-fn summary(policy: Policy, found: Figures) -> Text {
+fn summary(tasks: Workload, policy: Policy, found: Figures) -> Text {
   elapsed = found.elapsed()
   computed = found.computed()
   switching = found.switches() * policy.settings.switch_cost
   switches = found.switches().with_noun("switch", "switches")
+  score = score_text(found.score(), has_deadlines(tasks))
   unicode.format_table(
     [
       ["Policy", options_text(policy)],
-      ["Score", "{slowdown_text(found.score())} (the tasks' mean slowdown, where 1 is ideal)"],
+      ["Score", "{score} (the tasks' mean slowdown, where 1 is ideal)"],
       ["Elapsed", times.format(elapsed)],
       ["Computing", with_share(computed, elapsed)],
       ["Switching", "{with_share(switching, elapsed)} in {switches}"],
@@ -225,6 +229,13 @@ fn numeric_table(rows: [List<Text>]) -> Text {
   } else {
     unicode.Align.right
   }))
+}
+
+fn has_deadlines(tasks: Workload) -> Bool { tasks.any(task => task.deadline is not none) }
+
+fn score_text(score: Score, shows_misses: Bool) -> Text {
+  slowdown = slowdown_text(score.slowdown)
+  if shows_misses { "{score.missed} missed, {slowdown}" } else { slowdown }
 }
 
 fn slowdown_text(slowdown: Slowdown) -> Text {

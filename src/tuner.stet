@@ -4,7 +4,7 @@
 // neighbors haven't been tried, and trying those. Nothing is random, and each batch is chosen
 // before it's shared among the cores, so the same search always gives the same answer.
 import parallel
-import ./figures { Slowdown }
+import ./figures { Score }
 import ./ladder { rungs_per_doubling }
 import ./policy { Policy, Settings, Slices }
 import ./queues { max_levels }
@@ -17,7 +17,7 @@ pub type LevelCount = Int where 1 <= it <= max_levels
 pub data Search { levels: LevelCount, shortest: Span, longest: Span, tries: Count }
   where shortest <= longest
 
-pub data Trial { slices: Slices, score: Slowdown }
+pub data Trial { slices: Slices, score: Score }
 
 // `ranking` has every table that was tried, with the best first.
 pub data Tuning { textbook: Trial, ranking: List<Trial> }
@@ -33,19 +33,21 @@ const moves = [1, -1, 2, -2, 4, -4, 8, -8, 16, -16]
 pub fn tune(tasks: Workload, settings: Settings, search: Search) -> Tuning {
   claim if succeeds {
     result.ranking.size > 0
-      and every trial in result.ranking { result.ranking[0].score <= trial.score }
+      and every trial in result.ranking { result.ranking[0].score.is_no_worse_than(trial.score) }
   }
 
   // The rest are in order too, so the ones that are listed are the best.
   claim if succeeds {
-    every at in 1..result.ranking.size { result.ranking[at - 1].score <= result.ranking[at].score }
+    every at in 1..result.ranking.size {
+      result.ranking[at - 1].score.is_no_worse_than(result.ranking[at].score)
+    }
   }
 
   // Every table that was scored is in the ranking, so none of them beats the first.
   claim if succeeds {
     every try_tables(_, _, _) returned trials {
       every trial in trials {
-        result.ranking.has(trial) and result.ranking[0].score <= trial.score
+        result.ranking.has(trial) and result.ranking[0].score.is_no_worse_than(trial.score)
       }
     }
   }
@@ -113,9 +115,9 @@ fn explore(tasks: Workload, settings: Settings, search: Search) -> List<Trial> {
 // The tables whose neighbors haven't been tried. One that repeats an earlier score usually differs
 // only in a slice that no task uses up. It goes behind all those that don't, or the search would
 // spend its tries on a flat stretch.
-type Leads { heap: Heap<(Bool, Slowdown, Table)> = Heap(), scores: Set<Slowdown> = Set() }
+type Leads { heap: Heap<(Bool, Score, Table)> = Heap(), scores: Set<Score> = Set() }
 
-fn Leads.add(edit self, take table: Table, score: Slowdown) {
+fn Leads.add(edit self, take table: Table, score: Score) {
   @heap.push((@scores.has(score), score, table), (a, b) => a < b)
   @scores.add(score)
 }

@@ -1,13 +1,14 @@
-import ./samples { SmallPolicy, SmallWorkload }
+import ./samples { SmallDeadlines, SmallPolicy, SmallWorkload }
 
 type Tries = Int where 1 <= it <= 60
 
 test "the recommended table has the best score, and every score can be repeated" (
   small: SmallWorkload,
+  deadlines: SmallDeadlines,
   policy: SmallPolicy,
   tries: Tries,
 ) {
-  tasks = small.tasks()
+  tasks = each(small.tasks(), small.tasks_with(deadlines))
   Policy { slices, settings } = policy.policy()
   search = Search { levels: slices.size, shortest: slices[0], longest: 200, tries }
   ranking = tune(tasks, settings, search).ranking
@@ -72,8 +73,20 @@ test "the default number of tries comes within 1% of trying all 6,545 tables" {
   search = Search { levels: 3, shortest: 500, longest: 20_000, tries: 1000 }
   found = tune(desktop(), usual, search)
   best = tune(desktop(), usual, Search { ..search, tries: table_count(search) }).ranking[0]
-  expect found.ranking[0].score * 100 <= best.score * 101
+  expect found.ranking[0].score.slowdown * 100 <= best.score.slowdown * 101
   expect found.ranking[0].score < found.textbook.score
+}
+
+test "the search finds fewer misses, though that costs some slowdown" {
+  var tasks = desktop()
+  tasks[2].deadline = 112_000
+  search = Search { levels: 3, shortest: 500, longest: 20_000, tries: 300 }
+  found = tune(tasks, usual, search).ranking[0]
+  by_slowdown = tune(desktop(), usual, search).ranking[0]
+  expect figures.measure(tasks, Policy { slices: by_slowdown.slices, settings: usual })
+      .score().missed
+    > 0
+  expect found.score.missed == 0 and found.score.slowdown > by_slowdown.score.slowdown
 }
 
 test "more tries only add to those of a shorter search" {

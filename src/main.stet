@@ -53,15 +53,12 @@ fn execute(given: Options) {
   // `tune` scores tables under the given settings, and ends with the same report of the winner.
   claim before io.write_stdout(text) {
     if given.command is :tune(_, tune) {
-      any tuner.tune(tasks, settings, search) returned tuning {
+      any tuner.tune(tasks, choices, search) returned tuning {
         (any load(_) returned loaded { loaded == tasks })
-          and settings == given.settings()
+          and choices == [given.settings()]
           and search == tune.search()
-          and text == report.of_tuning(tasks, settings, tuning, tune.top).bytes
-          and text.ends_with(report.of_run(tasks, Policy {
-            slices: tuning.ranking[0].slices,
-            settings,
-          }))
+          and text == report.of_tuning(tasks, tuning, tune.top).bytes
+          and text.ends_with(report.of_run(tasks, tuning.ranking[0].policy))
       }
     }
   }
@@ -85,8 +82,8 @@ fn execute(given: Options) {
     }
     :tune(file, tune) => {
       tasks = load(file)
-      tuning = tuner.tune(tasks, given.settings(), tune.search())
-      io.write_stdout(report.of_tuning(tasks, given.settings(), tuning, tune.top))
+      tuning = tuner.tune(tasks, [given.settings()], tune.search())
+      io.write_stdout(report.of_tuning(tasks, tuning, tune.top))
     }
   }
 }

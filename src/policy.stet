@@ -7,8 +7,11 @@ import ./workload { Count }
 // The slice of each level, from the top down.
 pub type Slices = List<Span> where 1 <= it.size <= max_levels
 
-// The part of a policy that isn't tuned.
+// The part of a policy that stays the same during one search for slices.
 pub data Settings { slices_per_allowance: Count, boost_period: Span, switch_cost: Time }
+
+// The settings to choose among, with the one that wins a tie first.
+pub type Choices = List<Settings> where it.size > 0
 
 pub data Policy { slices: Slices, settings: Settings }
 

@@ -2,9 +2,9 @@
 import unicode
 import ./cheating { Signs }
 import ./figures { Figures, Score, Slowdown, no_slowdown, rounded_ratio }
-import ./policy { Policy, Settings }
+import ./policy { Policy }
 import ./times
-import ./tuner { Trial, Tuning }
+import ./tuner { Tuning }
 import ./workload { Count, Workload }
 
 // Runs the workload, and describes what happened.
@@ -31,44 +31,31 @@ fn with_signs(tasks: Workload, policy: Policy, signs: [Signs]) -> Text {
 }
 
 // Lists the best tables, and ends with just what `run` prints for the best of all.
-pub fn of_tuning(tasks: Workload, settings: Settings, tuning: Tuning, top: Count) -> Text {
+pub fn of_tuning(tasks: Workload, tuning: Tuning, top: Count) -> Text {
   // The first in the ranking is the one that's recommended, and the one whose figures are printed.
-  claim if succeeds {
-    result.starts_with(headline(tuning.ranking.size, tuning.ranking[0]))
-  }
+  claim if succeeds { result.starts_with(headline(tuning)) }
 
-  claim if succeeds {
-    result.ends_with(of_run(tasks, Policy { slices: tuning.ranking[0].slices, settings }))
-  }
+  claim if succeeds { result.ends_with(of_run(tasks, tuning.ranking[0].policy)) }
 
-  // The warning compares the signs that `run` finds under each table, with the same settings.
+  // The warning compares the signs that `run` finds under each table.
   claim if succeeds {
     result.contains(
       warning(
         hidden_suspects(
           tasks,
-          cheating.watch(tasks, Policy { slices: tuning.textbook.slices, settings }),
-          cheating.watch(tasks, Policy { slices: tuning.ranking[0].slices, settings }),
+          cheating.watch(tasks, tuning.textbook.policy),
+          cheating.watch(tasks, tuning.ranking[0].policy),
         )
       )
     )
   }
 
-  Tuning { textbook, ranking } = tuning
-  shows_misses = has_deadlines(tasks)
-  var rows: List<List<Text>> = [["Rank", "Score", "Slices"]]
-  for at, trial in ranking {
-    if at >= top and trial != textbook { continue }
-    note = if trial == textbook { " (the textbook table)" } else { "" }
-    rows.push(["{at + 1}", score_text(trial.score, shows_misses), slices_text(trial.slices) + note])
-  }
-
-  best = Policy { slices: ranking[0].slices, settings }
+  best = tuning.ranking[0].policy
   under_best = cheating.watch(tasks, best)
-  under_textbook = cheating.watch(tasks, Policy { slices: textbook.slices, settings })
+  under_textbook = cheating.watch(tasks, tuning.textbook.policy)
   [
-    headline(ranking.size, ranking[0]),
-    unicode.format_table(rows, [:right, :right, :left])
+    headline(tuning),
+    ranking_table(tuning, top, has_deadlines(tasks))
       + warning(hidden_suspects(tasks, under_textbook, under_best)),
     "To get these figures again, give `mlfq run` this workload and the policy's options.\n",
     with_signs(tasks, best, under_best),
@@ -96,10 +83,44 @@ fn warning(names: [Text]) -> Text {
   "\nSuspected under the textbook table, but not the recommended one: {names.join(", ")}\n"
 }
 
-// No table misses fewer runs than the best one.
-fn headline(tries: Size, best: Trial) -> Text {
-  "Tried {tries.with_noun("table", "tables")}, and recommend {slices_text(best.slices)}.\n"
+fn headline(tuning: Tuning) -> Text {
+  best = tuning.ranking[0]
+  var choice = slices_text(best.policy.slices)
+  if has_several_pairs(tuning) {
+    settings = best.policy.settings
+    choice += " with allowance {settings.slices_per_allowance}"
+    choice += " and boost {times.format(settings.boost_period)}"
+  }
+
+  // No table misses fewer runs than the best one.
+  "Tried {tuning.ranking.size.with_noun("table", "tables")}, and recommend {choice}.\n"
     + if best.score.missed > 0 { "No table that was tried meets every deadline.\n" } else { "" }
+}
+
+fn has_several_pairs(tuning: Tuning) -> Bool {
+  tuning.ranking.any(trial => trial.policy.settings != tuning.textbook.policy.settings)
+}
+
+// Lists the first `top` trials, and the textbook one.
+fn ranking_table(tuning: Tuning, top: Count, shows_misses: Bool) -> Text {
+  shows_pairs = has_several_pairs(tuning)
+  var headings: List<Text> = ["Rank", "Score"]
+  if shows_pairs { headings += ["Allowance", "Boost"] }
+
+  var rows: List<List<Text>> = [headings + ["Slices"]]
+  for at, trial in tuning.ranking {
+    if at >= top and trial != tuning.textbook { continue }
+    Policy { slices, settings } = trial.policy
+    var row: List<Text> = ["{at + 1}", score_text(trial.score, shows_misses)]
+    if shows_pairs {
+      row += ["{settings.slices_per_allowance}", times.format(settings.boost_period)]
+    }
+
+    note = if trial == tuning.textbook { " (the textbook table)" } else { "" }
+    rows.push(row + [slices_text(slices) + note])
+  }
+
+  unicode.format_table(rows, List.filled(headings.size, unicode.Align.right))
 }
 
 // Returns the options with which `run` uses exactly this policy.

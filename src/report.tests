@@ -1,5 +1,6 @@
 import ./cheating { Tally }
 import ./model
+import ./policy { Settings }
 import ./samples { SmallPolicy, SmallWorkload }
 import ./simulation { Event }
 
@@ -86,4 +87,30 @@ test "either kind of suspect counts, under either table" {
   expect hidden_suspects(tasks, [suspect], [cleared]) == ["a"]
   expect hidden_suspects(tasks, [suspect], [suspects[each(0, 1)]]) == []
   expect hidden_suspects(tasks, [cleared], [suspect]) == []
+}
+
+fn trial_of(
+  slice: Int,
+  slices_per_allowance: Int,
+  boost_period: Int,
+  slowdown: Int,
+) -> tuner.Trial {
+  settings = Settings { slices_per_allowance, boost_period, switch_cost: 0 }
+  tuner.Trial { policy: Policy { slices: [slice], settings }, score: Score { missed: 0, slowdown } }
+}
+
+test "several pairs are named, even if only the winner's rows are listed" {
+  textbook = trial_of(10_000, 12, 500, 30_000)
+  tuning = Tuning {
+    textbook,
+    ranking: [trial_of(90, 12, 500, 10_000), trial_of(10_000, 1, 500, 20_000), textbook],
+  }
+
+  expect headline(tuning)
+    == "Tried 3 tables, and recommend 90us with allowance 12 and boost 500us.\n"
+  expect ranking_table(tuning, 1, false).lines() == [
+    "Rank   Score  Allowance  Boost  Slices",
+    "   1  1.0000         12  500us  90us",
+    "   3  3.0000         12  500us  10ms (the textbook table)",
+  ]
 }

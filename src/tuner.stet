@@ -1,12 +1,13 @@
-// Searches for the table of slices with the best score.
+// Searches for the policy with the best score. Each choice of settings gets a search of its own for
+// a table of slices, and they all go in one ranking.
 //
-// It starts with a textbook table and a coarse grid. Then it keeps taking the best table whose
-// neighbors haven't been tried, and trying those. Nothing is random, and each batch is chosen
+// A search starts with a textbook table and a coarse grid. Then it keeps taking the best table
+// whose neighbors haven't been tried, and trying those. Nothing is random, and each batch is chosen
 // before it's shared among the cores, so the same search always gives the same answer.
 import parallel
 import ./figures { Score }
 import ./ladder { rungs_per_doubling }
-import ./policy { Policy, Settings, Slices }
+import ./policy { Choices, Policy, Settings, Slices }
 import ./queues { max_levels }
 import ./simulation
 import ./times { Span }
@@ -17,9 +18,10 @@ pub type LevelCount = Int where 1 <= it <= max_levels
 pub data Search { levels: LevelCount, shortest: Span, longest: Span, tries: Count }
   where shortest <= longest
 
-pub data Trial { slices: Slices, score: Score }
+pub data Trial { policy: Policy, score: Score }
 
-// `ranking` has every table that was tried, with the best first.
+// `ranking` has every table that was tried, with the best first. `textbook` has the same settings
+// as the best.
 pub data Tuning { textbook: Trial, ranking: List<Trial> }
 
 // A table, as each level's rung on the ladder. A lower level never has a shorter slice.
@@ -30,7 +32,7 @@ const textbook_top_slice = 10_000
 // How many rungs a slice may move at once. The long moves get across flat stretches.
 const moves = [1, -1, 2, -2, 4, -4, 8, -8, 16, -16]
 
-pub fn tune(tasks: Workload, settings: Settings, search: Search) -> Tuning {
+pub fn tune(tasks: Workload, choices: Choices, search: Search) -> Tuning {
   claim if succeeds {
     result.ranking.size > 0
       and every trial in result.ranking { result.ranking[0].score.is_no_worse_than(trial.score) }
@@ -57,11 +59,22 @@ pub fn tune(tasks: Workload, settings: Settings, search: Search) -> Tuning {
 
   // Running a ranked table again gives its score.
   claim if succeeds {
-    every trial in result.ranking { is_repeatable(tasks, settings, trial) }
+    every trial in result.ranking {
+      is_repeatable(tasks, trial) and choices.has(trial.policy.settings)
+    }
   }
 
-  tried = explore(tasks, settings, search)
-  Tuning { textbook: tried[0], ranking: ranked(tried) }
+  claim if succeeds {
+    result.textbook.policy.settings == result.ranking[0].policy.settings
+  }
+
+  var tried = List<Trial>()
+  for settings in choices { tried.append(explore(tasks, settings, search)) }
+  ranking = ranked(tried)
+
+  // Each search begins with the textbook table.
+  first = tried.first_where(trial => trial.policy.settings == ranking[0].policy.settings)
+  Tuning { textbook: first else panic("the best was tried"), ranking }
 }
 
 // Of tables with the same score, the one that was tried first stays first.
@@ -84,7 +97,9 @@ fn explore(tasks: Workload, settings: Settings, search: Search) -> List<Trial> {
   }
 
   claim if succeeds {
-    every trial in result { is_repeatable(tasks, settings, trial) }
+    every trial in result {
+      is_repeatable(tasks, trial) and trial.policy.settings == settings
+    }
   }
 
   rungs = ladder.between(search.shortest, search.longest)
@@ -127,25 +142,27 @@ fn Leads.take_best(edit self) -> Table? { (try @heap.pop((a, b) => a < b)).2 }
 fn try_tables(tasks: Workload, settings: Settings, tables: [List<Span>]) -> List<Trial> {
   // There's one trial for each table.
   claim if succeeds {
-    result.size == tables.size and every at, trial in result { trial.slices == tables[at] }
+    result.size == tables.size and every at, trial in result { trial.policy.slices == tables[at] }
   }
 
   claim if succeeds {
-    every trial in result { is_repeatable(tasks, settings, trial) }
+    every trial in result {
+      is_repeatable(tasks, trial) and trial.policy.settings == settings
+    }
   }
 
   parallel.map(tables, slices => try_table(tasks, settings, slices))
 }
 
 fn try_table(tasks: Workload, settings: Settings, slices: Slices) -> Trial {
-  Trial { slices, score: figures.measure(tasks, Policy { slices, settings }).score() }
+  policy = Policy { slices, settings }
+  Trial { policy, score: figures.measure(tasks, policy).score() }
 }
 
-// Whether running the trial's table again gives its score. It doesn't call `try_table`, or a slip
+// Whether running the trial's policy again gives its score. It doesn't call `try_table`, or a slip
 // there would be in the claim too.
-spec fn is_repeatable(tasks: Workload, settings: Settings, trial: Trial) -> Bool {
-  figures.measure(tasks, Policy { slices: trial.slices, settings }) returns again
-    and again.score() == trial.score
+spec fn is_repeatable(tasks: Workload, trial: Trial) -> Bool {
+  figures.measure(tasks, trial.policy) returns again and again.score() == trial.score
 }
 
 // Starts at the first rung from 10ms up, and about doubles at each level until the ladder ends.

@@ -11,14 +11,15 @@ test "the recommended table has the best score, and every score can be repeated"
   tasks = each(small.tasks(), small.tasks_with(deadlines))
   Policy { slices, settings } = policy.policy()
   search = Search { levels: slices.size, shortest: slices[0], longest: 200, tries }
-  ranking = tune(tasks, settings, search).ranking
+  ranking = tune(tasks, [settings], search).ranking
   expect ranking.size == min(tries, table_count(search))
-  expect Set.of(ranking.map(trial => trial.slices)).size == ranking.size
+  expect Set.of(ranking.map(trial => trial.policy.slices)).size == ranking.size
   for trial in ranking {
     expect ranking[0].score <= trial.score
-    expect figures.measure(tasks, Policy { slices: trial.slices, settings }).score() == trial.score
-    expect trial.slices.size == search.levels and trial.slices.is_sorted()
-    expect trial.slices.all(slice => search.shortest <= slice <= search.longest)
+    expect trial.policy.settings == settings
+    expect figures.measure(tasks, trial.policy).score() == trial.score
+    expect trial.policy.slices.size == search.levels and trial.policy.slices.is_sorted()
+    expect trial.policy.slices.all(slice => search.shortest <= slice <= search.longest)
   }
 }
 
@@ -46,7 +47,7 @@ test "with tries to spare, it tries every table once and stops" {
     tries: Int.max_value(),
   }
 
-  expect tune(desktop(), usual, search).ranking.size == table_count(search)
+  expect tune(desktop(), [usual], search).ranking.size == table_count(search)
 }
 
 test "a search of more than the default number of tries ranks every table that there is" {
@@ -58,21 +59,22 @@ test "a search of more than the default number of tries ranks every table that t
       for bottom in middle..rungs.size {
         slices: Slices = [rungs[top], rungs[middle], rungs[bottom]]
         score = figures.measure(tasks, Policy { slices, settings: usual }).score()
-        all.push(Trial { slices, score })
+        all.push(Trial { policy: Policy { slices, settings: usual }, score })
       }
     }
   }
 
-  ranking = tune(tasks, usual, Search { levels: 3, shortest: 1, longest: 40, tries: 5000 }).ranking
-  expect ranking.size == 2024 and ranking.sorted_by(trial => trial.slices) == all
+  ranking =
+    tune(tasks, [usual], Search { levels: 3, shortest: 1, longest: 40, tries: 5000 }).ranking
+  expect ranking.size == 2024 and ranking.sorted_by(trial => trial.policy.slices) == all
   expect ranking.map(trial => trial.score) == all.map(trial => trial.score).sorted()
 }
 
 // This workload has wide flat stretches, where the bottom slice makes no difference.
 test "the default number of tries comes within 1% of trying all 6,545 tables" {
   search = Search { levels: 3, shortest: 500, longest: 20_000, tries: 1000 }
-  found = tune(desktop(), usual, search)
-  best = tune(desktop(), usual, Search { ..search, tries: table_count(search) }).ranking[0]
+  found = tune(desktop(), [usual], search)
+  best = tune(desktop(), [usual], Search { ..search, tries: table_count(search) }).ranking[0]
   expect found.ranking[0].score.slowdown * 100 <= best.score.slowdown * 101
   expect found.ranking[0].score < found.textbook.score
 }
@@ -81,11 +83,9 @@ test "the search finds fewer misses, though that costs some slowdown" {
   var tasks = desktop()
   tasks[2].deadline = 112_000
   search = Search { levels: 3, shortest: 500, longest: 20_000, tries: 300 }
-  found = tune(tasks, usual, search).ranking[0]
-  by_slowdown = tune(desktop(), usual, search).ranking[0]
-  expect figures.measure(tasks, Policy { slices: by_slowdown.slices, settings: usual })
-      .score().missed
-    > 0
+  found = tune(tasks, [usual], search).ranking[0]
+  by_slowdown = tune(desktop(), [usual], search).ranking[0]
+  expect figures.measure(tasks, by_slowdown.policy).score().missed > 0
   expect found.score.missed == 0 and found.score.slowdown > by_slowdown.score.slowdown
 }
 
@@ -98,7 +98,39 @@ test "more tries only add to those of a shorter search" {
 
 test "the textbook table wins a tie" {
   search = Search { levels: 4, shortest: 100, longest: 200_000, tries: 100 }
-  found = tune(workload.parse("alone: run 1s"), usual, search)
+  found = tune(workload.parse("alone: run 1s"), [usual], search)
   expect found.ranking[0] == found.textbook
-  expect found.textbook.slices == [10_000, 20_000, 40_000, 80_000]
+  expect found.textbook.policy.slices == [10_000, 20_000, 40_000, 80_000]
+}
+
+test "several choices are ranked together, each with the search that it would get alone" (
+  small: SmallWorkload,
+  deadlines: SmallDeadlines,
+  policies: [SmallPolicy; 3],
+  tries: Tries,
+) {
+  tasks = each(small.tasks(), small.tasks_with(deadlines))
+  choices: Choices = Set.of(policies.map(policy => policy.policy().settings)).keys()
+  search = Search { levels: 2, shortest: 1, longest: 30, tries }
+  together = tune(tasks, choices, search)
+  expect together.ranking.size == choices.size * tries
+  for settings in choices {
+    alone = tune(tasks, [settings], search)
+    expect together.ranking.filter(trial => trial.policy.settings == settings) == alone.ranking
+    expect together.ranking[0].score <= alone.ranking[0].score
+    if together.ranking[0].policy.settings == settings {
+      expect together.textbook == alone.textbook
+    }
+  }
+
+  // Ties go to the earlier choice.
+  expect together.ranking
+    .map(
+      trial => (
+        trial.score.missed,
+        trial.score.slowdown,
+        choices.find(trial.policy.settings) else panic("it wasn't a choice"),
+      )
+    )
+    .is_sorted()
 }

@@ -1,4 +1,4 @@
-// mlfq: runs a workload under multilevel feedback queues, and tunes their time slices.
+// mlfq: runs a workload under multilevel feedback queues, and tunes their policy.
 //
 // It exits with 1 for a workload that can't be run, 2 for a wrong option or a file that can't be
 // read, and 3 if output was lost.
@@ -44,7 +44,7 @@ fn execute(given: Options) {
         text
           == report.of_run(tasks, Policy {
             slices: run.slices.slices,
-            settings: given.settings(),
+            settings: given.choices()[0],
           }).bytes
       }
     }
@@ -55,7 +55,7 @@ fn execute(given: Options) {
     if given.command is :tune(_, tune) {
       any tuner.tune(tasks, choices, search) returned tuning {
         (any load(_) returned loaded { loaded == tasks })
-          and choices == [given.settings()]
+          and choices == given.choices()
           and search == tune.search()
           and text == report.of_tuning(tasks, tuning, tune.top).bytes
           and text.ends_with(report.of_run(tasks, tuning.ranking[0].policy))
@@ -72,7 +72,7 @@ fn execute(given: Options) {
 
   match given.command {
     :run(file, run) => {
-      policy = Policy { slices: run.slices.slices, settings: given.settings() }
+      policy = Policy { slices: run.slices.slices, settings: given.choices()[0] }
       tasks = load(file)
 
       // This comes first, so that a run that fails prints nothing.
@@ -82,7 +82,7 @@ fn execute(given: Options) {
     }
     :tune(file, tune) => {
       tasks = load(file)
-      tuning = tuner.tune(tasks, [given.settings()], tune.search())
+      tuning = tuner.tune(tasks, given.choices(), tune.search())
       io.write_stdout(report.of_tuning(tasks, tuning, tune.top))
     }
   }

@@ -185,6 +185,20 @@ test "a wrong option exits with 2, and is named" with scenarios {
     ("run pair --slices 1ms --allowance 9223372036854775807", "--allowance"),
     ("tune pair --longest 30000y", "--allowance"),
     ("run pair --slices 1ms --switch-cost=-1us", "--switch-cost"),
+    ("run pair --slices 1ms --boost 100ms,1s", "--boost"),
+    ("run pair --slices 1ms --boost 1s,1000ms", "--boost"),
+    ("run pair --slices 1ms --allowance 1,2", "--allowance"),
+    ("--allowance 2,2 run pair --slices 1ms", "--allowance"),
+    ("tune pair --allowance=", "--allowance"),
+    ("tune pair --allowance 1,", "--allowance"),
+    ("tune pair --allowance 1,,2", "--allowance"),
+    ("tune pair --allowance 1,0", "--allowance"),
+    ("tune pair --allowance 1,2.5", "--allowance"),
+    ("tune pair --allowance 1,9223372036854775807 --tries 1", "--allowance"),
+    ("tune pair --boost=", "--boost"),
+    ("tune pair --boost ,1s", "--boost"),
+    ("tune pair --boost 1s,5", "--boost"),
+    ("tune pair --boost 1s,0.9us", "--boost"),
   )
 
   with_tool(() => {
@@ -559,5 +573,202 @@ test "tune says so when no table meets every deadline, and still exits with 0" w
     expect figures.contains("\nScore      1200 missed, 1.0042 (")
     expect run_command("tune - --levels 1 --tries 1", input: input)
       == CommandResult { stdout: ranking + figures }
+  })
+}
+
+test "tune tries each pair, and marks only the winning pair's textbook table" with scenarios {
+  arguments = "tune - --levels 2 --shortest 9ms --longest 10ms --tries 1 --allowance 4,1 --boost 1s,30ms,1000ms --top 3"
+  input = """
+    hog: run 60ms
+    miner: run 9.9ms, repeat 12
+    editor: run 1ms, wait 3ms, repeat 12
+    """
+
+  stdout = """
+    Tried 4 tables, and recommend 10ms,10ms with allowance 1 and boost 1s.
+
+    Rank   Score  Allowance  Boost  Slices
+       1  2.4659          1     1s  10ms,10ms (the textbook table)
+       2  3.5002          1   30ms  10ms,10ms
+       3  3.5130          4     1s  10ms,10ms
+
+    To get these figures again, give `mlfq run` this workload and the policy's options.
+
+    Policy     --slices 10ms,10ms --allowance 1 --boost 1s --switch-cost 10us
+    Score      2.4659 (the tasks' mean slowdown, where 1 is ideal)
+    Elapsed    191.14ms
+    Computing  190.8ms (99.82%)
+    Switching  340us (0.18%) in 34 switches
+    Idle       0us (0.00%)
+
+    Level  Slice  Allowance  Computed   Share
+    0       10ms       10ms      30ms  15.72%
+    1       10ms       10ms   160.8ms  84.28%
+
+    Task    Computed  Finished  Mean response  Worst response  Slowdown  Switches  Drops
+    hog         60ms  102.33ms           10us            10us    1.7055        12      1
+    miner    118.8ms  191.14ms        2.929ms         13.08ms    1.6089        10      1
+    editor      12ms      82ms        3.083ms         19.93ms    4.0833        12      1
+
+    Signs of cheating  Yields  Late  Dodges  Verdict
+    miner                  11    10      10  SUSPECT on level 1
+    A late yield is in a turn's last tenth. It's a dodge if the task then waits less than it ran.
+    A suspect has at least 5 dodges, in turns that took at least half of its time, on a level or overall.
+
+    """
+
+  with_tool(() => expect run_command(arguments, input: input) == CommandResult { stdout })
+}
+
+test "a tie goes to the earlier boost, and the warning is about the winning pair" with scenarios {
+  arguments =
+    "tune - --levels 1 --shortest 9ms --longest 10ms --allowance 6,5 --boost 2s,1s --top 2"
+  input = """
+    zed: run 9.9ms, repeat 12
+    editor: run 1ms, wait 1ms, repeat 12, deadline 9ms
+    tick: run 1ms, deadline 1ms
+    """
+
+  stdout = """
+    Tried 8 tables, and recommend 9ms with allowance 5 and boost 2s.
+    No table that was tried meets every deadline.
+
+    Rank              Score  Allowance  Boost  Slices
+       1   9 missed, 6.6097          5     2s  9ms
+       2   9 missed, 6.6097          5     1s  9ms
+       5  11 missed, 7.4347          5     2s  10ms (the textbook table)
+
+    Suspected under the textbook table, but not the recommended one: zed
+
+    To get these figures again, give `mlfq run` this workload and the policy's options.
+
+    Policy     --slices 9ms --allowance 5 --boost 2s --switch-cost 10us
+    Score      9 missed, 6.6097 (the tasks' mean slowdown, where 1 is ideal)
+    Elapsed    132.06ms
+    Computing  131.8ms (99.80%)
+    Switching  260us (0.20%) in 26 switches
+    Idle       0us (0.00%)
+
+    Level  Slice  Allowance  Computed    Share
+    0        9ms       45ms   131.8ms  100.00%
+
+    Task    Computed  Finished  Mean response  Worst response  Slowdown  Switches  Drops
+    zed      118.8ms  132.06ms          171us          1.02ms    1.1116        13      0
+    editor      12ms  103.25ms        6.688ms          9.02ms    7.6875        12      0
+    tick         1ms   11.03ms        10.03ms         10.03ms   11.0300         1      0
+
+    Task    Deadline  Runs  Missed  Slowest
+    editor       9ms    12       8  10.02ms
+    tick         1ms     1       1  11.03ms
+
+    No signs of cheating: no task yielded late.
+
+    """
+
+  with_tool(() => expect run_command(arguments, input: input) == CommandResult { stdout })
+}
+
+test "lists that repeat one value make one pair" with scenarios {
+  arguments = "tune - --levels 1 --tries 1 --allowance 3,3 --boost 1s,1000ms"
+  input = """
+    solo: run 1ms, deadline 2ms
+    """
+
+  stdout = """
+    Tried 1 table, and recommend 10ms.
+
+    Rank             Score  Slices
+       1  0 missed, 1.0100  10ms (the textbook table)
+
+    To get these figures again, give `mlfq run` this workload and the policy's options.
+
+    Policy     --slices 10ms --allowance 3 --boost 1s --switch-cost 10us
+    Score      0 missed, 1.0100 (the tasks' mean slowdown, where 1 is ideal)
+    Elapsed    1.01ms
+    Computing  1ms (99.01%)
+    Switching  10us (0.99%) in 1 switch
+    Idle       0us (0.00%)
+
+    Level  Slice  Allowance  Computed    Share
+    0       10ms       30ms       1ms  100.00%
+
+    Task  Computed  Finished  Mean response  Worst response  Slowdown  Switches  Drops
+    solo       1ms    1.01ms           10us            10us    1.0100         1      0
+
+    Task  Deadline  Runs  Missed  Slowest
+    solo       2ms     1       0   1.01ms
+
+    No signs of cheating: no task yielded late.
+
+    """
+
+  with_tool(() => expect run_command(arguments, input: input) == CommandResult { stdout })
+}
+
+test "ties go to the earlier allowance, then the earlier boost, then the first table"
+    with scenarios {
+  lists = "--allowance 3,1,3 --boost 2s,5s,2000ms"
+  rest = "--levels 1 --shortest 9ms --longest 10ms --top 9"
+  ranking = """
+    Tried 8 tables, and recommend 10ms with allowance 3 and boost 2s.
+
+    Rank   Score  Allowance  Boost  Slices
+       1  1.0100          3     2s  10ms (the textbook table)
+       2  1.0100          3     2s  9ms
+       3  1.0100          3     5s  10ms
+       4  1.0100          3     5s  9ms
+       5  1.0100          1     2s  10ms
+       6  1.0100          1     2s  9ms
+       7  1.0100          1     5s  10ms
+       8  1.0100          1     5s  9ms
+
+    """
+
+  // The lists can come before the command, as single values can.
+  arguments = each("tune - {lists} {rest}", "{lists} tune - {rest}")
+  with_tool(() => expect run_command(arguments, input: "a: run 1ms").stdout.starts_with(ranking))
+}
+
+// Returns what follows the ranking: any warning, and the winner's report.
+fn after_ranking(output: Str) -> Str {
+  output.cut_text("\nRank ").1?.cut_text("\n\n").1 else panic("no ranking")
+}
+
+test "tuning lists ends as tuning the best of their pairs alone does, and as its rerun does" (
+  tasks: SmallWorkload,
+  deadlines: SmallDeadlines,
+  a: SmallPolicy,
+  b: SmallPolicy,
+) with scenarios {
+  input = tasks.tasks_with(deadlines).map(task => task_line(task)).join("")
+    + "zed: run 19us, repeat 12, deadline 60us\n"
+
+  tune = "tune - --levels 2 --shortest 8us --longest 20us --tries 4 --switch-cost {a.switch_cost}us"
+  allowances = [a.slices_per_allowance, b.slices_per_allowance].map(count => "{count}")
+  boosts = [a.boost_period, b.boost_period].map(period => "{period}us")
+  with_tool(() => {
+    var alone = List<Text>()
+    for allowance in allowances {
+      for boost in boosts {
+        alone.push(
+          run_command("{tune} --allowance {allowance} --boost {boost}", input: input).stdout
+        )
+      }
+    }
+
+    best = alone.sorted_by(output => {
+      [missed, _, slowdown, ..] = after_label(output, "Score").words().list() else panic("no score")
+      (
+        missed.to_int() else panic("no count"),
+        slowdown.replace(".", "").to_int() else panic("no slowdown"),
+      )
+    })[0]
+
+    lists = "--allowance {allowances.join(",")} --boost {boosts.join(",")}"
+    tuned = run_command("{tune} {lists}", input: input).stdout
+    expect after_ranking(tuned) == after_ranking(best)
+
+    rerun = run_command("run - {after_label(tuned, "Policy")}", input: input)
+    expect rerun.exit_code == 0 and tuned.ends_with("options.\n\n{rerun.stdout}")
   })
 }

@@ -1,20 +1,29 @@
 // The command line. The comments on these types' fields and cases are its help.
 import cli
-import ./policy { Settings, Slices }
+import ./policy { Choices, Settings, Slices }
 import ./report
 import ./times { Span, Time }
 import ./tuner { LevelCount, Search }
 
 type AtLeastOne = Int where it >= 1
 
-// Runs a workload under multilevel feedback queues, and tunes their time slices. Each line of the
-// workload is a task, such as "editor: start 1s, run 2ms, wait 60ms, repeat 100".
+// Runs a workload under multilevel feedback queues, and tunes their slices, allowance and boost.
+// Each line of the workload is a task, such as "audio: start 1s, run 2ms, wait 8ms, repeat 100,
+// deadline 5ms". The best policy misses the fewest deadlines, and then has the least slowdown.
 pub data Options {
-  allowance: AtLeastOne = 2,  // how many slices' worth a task may use on a level before it drops
-  boost: Length = Length { micros: 1_000_000 },  // the time between boosts
+  // how many slices' worth a task may use on a level before it drops;
+  // tune takes a list, as in 1,2,4
+  allowance: AllowanceList = AllowanceList { counts: [2] },
+
+  // the time between boosts; tune takes a list, as in 50ms,100ms,1s
+  boost: BoostList = BoostList { periods: [1_000_000] },
+
   switch_cost: Cost = Cost { micros: 10 },  // the time that it takes to switch tasks
   command: Command,
 }
+  where command is :tune(_, _) or allowance.counts.size == 1,
+    "only tune takes a list for --allowance",
+    command is :tune(_, _) or boost.periods.size == 1, "only tune takes a list for --boost"
 
 pub type Command =
   | run(workload: cli.FileOrDash, Run)    // run one table of slices, and print its figures
@@ -29,23 +38,36 @@ pub data Tune {
   levels: LevelCount = 4,                        // how many queues there are
   shortest: Length = Length { micros: 100 },     // the shortest slice to try
   longest: Length = Length { micros: 200_000 },  // the longest slice to try
-  tries: AtLeastOne = 1000,                      // how many tables to try
+  tries: AtLeastOne = 1000,                      // tables to try per allowance and boost
   top: AtLeastOne = 5,                           // how many of the best tables to list
 } where shortest.micros <= longest.micros, "--shortest is above --longest"
 
 pub Options is cli.Cli {
-  boost as "--boost TIME", switch_cost as "--switch-cost TIME", command as "COMMAND"
+  allowance as "--allowance N",
+  boost as "--boost TIME",
+  switch_cost as "--switch-cost TIME",
+  command as "COMMAND"
 }
 
 pub Run is cli.Cli { slices as "--slices TIMES" }
 pub Tune is cli.Cli { shortest as "--shortest TIME", longest as "--longest TIME" }
 
-pub fn Options.settings(self) -> Settings {
-  Settings {
-    slices_per_allowance: @allowance,
-    boost_period: @boost.micros,
-    switch_cost: @switch_cost.micros,
+// Pairs each allowance with each boost. A repeated value counts once, in its first place. For `run`
+// there's just one pair.
+pub fn Options.choices(self) -> Choices {
+  periods = Set.of(@boost.periods)
+  var choices = List<Settings>()
+  for slices_per_allowance in Set.of(@allowance.counts) {
+    for boost_period in periods {
+      choices.push(Settings {
+        slices_per_allowance,
+        boost_period,
+        switch_cost: @switch_cost.micros,
+      })
+    }
   }
+
+  choices
 }
 
 pub fn Tune.search(self) -> Search {
@@ -86,9 +108,39 @@ pub SliceList is Shown {
 pub SliceList is FromText {
   misfit = "has to be 1 to 64 times of at least 1us, with commas between them"
 
-  fn read(text: Str) -> SliceList? {
-    var slices = List<Span>()
-    for word in text.split(',') { slices.push((try Length.read(word)).micros) }
-    SliceList { slices: try Slices.of(slices) }
+  fn read(text: Str) -> SliceList? { SliceList { slices: try Slices.of(try read_lengths(text)) } }
+}
+
+fn read_lengths(text: Str) -> List<Span>? {
+  var lengths = List<Span>()
+  for word in text.split(',') { lengths.push((try Length.read(word)).micros) }
+  lengths
+}
+
+// These keep their repeated values, so that `run` can refuse any list.
+pub data AllowanceList { counts: List<AtLeastOne> } where counts.size > 0
+pub data BoostList { periods: List<Span> } where periods.size > 0
+
+pub AllowanceList is Shown {
+  fn text(self) -> Text { @counts.map(count => "{count}").join(",") }
+}
+
+pub AllowanceList is FromText {
+  misfit = "has to be a whole number of at least 1, or for tune a list such as 1,2,4"
+
+  fn read(text: Str) -> AllowanceList? {
+    var counts = List<AtLeastOne>()
+    for word in text.split(',') { counts.push(try AtLeastOne.of(try word.to_int())) }
+    AllowanceList { counts }
   }
+}
+
+pub BoostList is Shown {
+  fn text(self) -> Text { @periods.map(period => times.format(period)).join(",") }
+}
+
+pub BoostList is FromText {
+  misfit = "has to be a time of at least 1us, or for tune a list such as 250us,1.5ms,2s"
+
+  fn read(text: Str) -> BoostList? { BoostList { periods: try read_lengths(text) } }
 }

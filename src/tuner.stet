@@ -68,23 +68,28 @@ pub fn tune(tasks: Workload, choices: Choices, search: Search) -> Tuning {
     result.textbook.policy.settings == result.ranking[0].policy.settings
   }
 
-  var tried = List<Trial>()
-  for settings in choices { tried.append(explore(tasks, settings, search)) }
-  ranking = ranked(tried)
+  var tried = List<Trial>(), textbooks = List<Trial>()
+  for settings in choices {
+    trials = explore(tasks, settings, search)
+    textbooks.push(trials[0])
+    tried.append(trials)
+  }
 
-  // Each search begins with the textbook table.
-  first = tried.first_where(trial => trial.policy.settings == ranking[0].policy.settings)
-  Tuning { textbook: first else panic("the best was tried"), ranking }
+  ranking = ranked(tried)
+  best = ranking[0].policy.settings
+  found = textbooks.first_where(trial => trial.policy.settings == best)
+  Tuning { textbook: found else panic("every search begins with the textbook table"), ranking }
 }
 
 // Of tables with the same score, the one that was tried first stays first.
-fn ranked(tried: [Trial]) -> List<Trial> {
+fn ranked(take tried: List<Trial>) -> List<Trial> {
   // No trial is lost, changed or made up, and none has a better score than the first.
-  claim is_permutation(result, tried)
-  claim every trial in tried { result[0].score <= trial.score }
+  claim is_permutation(result, old tried)
+  claim every trial in old tried { result[0].score <= trial.score }
   claim every at in 1..result.size { result[at - 1].score <= result[at].score }
 
-  tried.sorted_by(trial => trial.score)
+  tried.sort_by(trial => trial.score)
+  tried
 }
 
 // Returns the trials in the order that they were chosen. There are fewer than `search.tries` only

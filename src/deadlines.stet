@@ -20,6 +20,15 @@ pub type Stopwatch {
 
 // Returns one for each task that has a deadline, in the workload's order.
 pub fn stopwatches(tasks: [Task]) -> Map<TaskId, Stopwatch> {
+  claim every id: TaskId {
+    result.has(id) == (id < tasks.size and tasks[id].deadline is not none)
+  }
+
+  claim every id, stopwatch in result {
+    tasks[id].deadline == stopwatch.deadline
+      and stopwatch == Stopwatch { deadline: stopwatch.deadline, ready_at: tasks[id].start }
+  }
+
   var by_task = Map<TaskId, Stopwatch>()
   for id, task in tasks {
     deadline = task.deadline else continue

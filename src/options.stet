@@ -55,19 +55,21 @@ pub Tune is cli.Cli { shortest as "--shortest TIME", longest as "--longest TIME"
 // Pairs each allowance with each boost. A repeated value counts once, in its first place. For `run`
 // there's just one pair.
 pub fn Options.choices(self) -> Choices {
-  periods = Set.of(@boost.periods)
-  var choices = List<Settings>()
-  for slices_per_allowance in Set.of(@allowance.counts) {
-    for boost_period in periods {
-      choices.push(Settings {
-        slices_per_allowance,
-        boost_period,
-        switch_cost: @switch_cost.micros,
-      })
-    }
+  claim every settings: Settings {
+    result.has(settings)
+      == (@allowance.counts.has(settings.slices_per_allowance)
+        and @boost.periods.has(settings.boost_period)
+        and settings.switch_cost == @switch_cost.micros)
   }
 
-  choices
+  periods = Set.of(@boost.periods).keys()
+  Set.of(@allowance.counts)
+    .keys()
+    .flat_map(slices_per_allowance => periods.map(boost_period => Settings {
+      slices_per_allowance,
+      boost_period,
+      switch_cost: @switch_cost.micros,
+    }))
 }
 
 pub fn Tune.search(self) -> Search {

@@ -54,6 +54,21 @@ pub fn tune(tasks: Workload, choices: Choices, search: Search) -> Tuning {
     }
   }
 
+  // The ranking has just what each choice's own search tries, which the other choices don't affect.
+  // So by the first claim, the recommendation is never worse than that of any one choice alone.
+  claim if succeeds {
+    every settings in choices {
+      explore(tasks, settings, search) returns alone
+        and every trial in alone { result.ranking.has(trial) }
+    }
+  }
+
+  claim if succeeds {
+    every trial in result.ranking {
+      explore(tasks, trial.policy.settings, search) returns alone and alone.has(trial)
+    }
+  }
+
   // There's no other way for a table to be tried.
   claim never uses simulation.run except [try_tables]
 
@@ -64,12 +79,30 @@ pub fn tune(tasks: Workload, choices: Choices, search: Search) -> Tuning {
     }
   }
 
+  // The textbook table is judged under the winner's settings.
   claim if succeeds {
     result.textbook.policy.settings == result.ranking[0].policy.settings
   }
 
   var tried = List<Trial>(), textbooks = List<Trial>()
-  for settings in choices {
+  for at, settings in choices {
+    invariant every done in 0..at {
+      explore(tasks, choices[done], search) returns alone
+        and every trial in alone { tried.has(trial) }
+    }
+
+    invariant every trial in tried {
+      is_repeatable(tasks, trial) and choices.has(trial.policy.settings)
+    }
+
+    invariant every trial in tried {
+      explore(tasks, trial.policy.settings, search) returns alone and alone.has(trial)
+    }
+
+    invariant every try_tables(_, _, _) returned trials {
+      every trial in trials { tried.has(trial) }
+    }
+
     trials = explore(tasks, settings, search)
     textbooks.push(trials[0])
     tried.append(trials)
@@ -85,6 +118,8 @@ pub fn tune(tasks: Workload, choices: Choices, search: Search) -> Tuning {
 fn ranked(take tried: List<Trial>) -> List<Trial> {
   // No trial is lost, changed or made up, and none has a better score than the first.
   claim is_permutation(result, old tried)
+  claim every trial in old tried { result.has(trial) }
+  claim every trial in result { (old tried).has(trial) }
   claim every trial in old tried { result[0].score <= trial.score }
   claim every at in 1..result.size { result[at - 1].score <= result[at].score }
 

@@ -12,3 +12,16 @@ test "$(grep -c '^t[0-9]* *10ms ' out)" -eq 100000
 timeout 120 "$PROGRAM" tune tasks --levels 64 --shortest 1ms --tries 8 > out
 grep -q '^Tried 8 tables' out
 grep -q '^Computing  1000s ' out
+
+# Every task has a deadline that can't be met.
+sed 's/$/, deadline 5ms/' tasks > hurried
+timeout 120 "$PROGRAM" tune hurried --shortest 1ms --tries 2 --allowance 1,2 --boost 1ms,1s > out
+grep -q '^Tried 8 tables' out
+grep -q '^Score      200000 missed, ' out
+test "$(grep -c '^t[0-9]* *5ms  *2  *2 ' out)" -eq 100000
+
+# These lists make 250,000 pairs, which would take minutes if each were compared with the others.
+echo 'solo: run 1ms' > solo
+timeout 120 "$PROGRAM" tune solo --levels 1 --tries 1 \
+  --allowance "$(seq -s, 500)" --boost "$(seq -s, -f '%gms' 500)" > out
+grep -qx 'Tried 250,000 tables, and recommend 10ms with allowance 1 and boost 1ms.' out

@@ -27,3 +27,17 @@ test "$(awk '/SUSPECT/ { print $1 }' unlucky)" = miner
 # A miner whose bursts are cut to fit the textbook table is named, though the winner clears it.
 sed 's/^miner:.*/miner: start 4s, run 9.9ms, repeat 300/' "$desktop" | "$PROGRAM" tune - > fitted
 grep -qx 'Suspected under the textbook table, but not the recommended one: miner' fitted
+
+# With deadlines, the table that's recommended without them misses 70 runs.
+deadlines="$(dirname "$0")/../examples/deadlines.txt"
+"$PROGRAM" run "$deadlines" $(sed -n 's/^Policy *//p' tuned) > late
+grep -q '^Score      70 missed, 2.1987 ' late
+grep -qx 'audio       5ms  2000      12  11.07ms' late
+grep -qx 'video      33ms   560      58  85.59ms' late
+
+# Tuning the allowance and the boost too finds a policy that misses none, and so does its rerun.
+"$PROGRAM" tune "$deadlines" --allowance 1,2,4 --boost 50ms,100ms,1s > punctual
+grep -q '^Tried 9,000 tables' punctual
+grep -q '^Score      0 missed, ' punctual
+"$PROGRAM" run "$deadlines" $(sed -n 's/^Policy *//p' punctual) > rerun
+sed -n '/^Policy/,$p' punctual | diff - rerun

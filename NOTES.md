@@ -21,6 +21,7 @@ None.
 - Time is in whole microseconds, and a finer time in a workload or an option is rounded down.
 - An allowance over 2^60 microseconds is a wrong option. `tune` stops for it if any table that it tries has one, under any pair. It also stops if any of its runs would pass the clock's limit.
 - Values in a list are compared after rounding, so `--boost 1us,1.5us` is one boost. `run` refuses even a list that repeats one value, such as `--allowance 2,2`.
+- If an option is given twice, only the last one is read. It doesn't add to a list.
 - Like `start`, a `deadline` can't come between a `run` and its `wait`.
 - Things that happen at the same moment go in this order: the running task stops, then comes a boost, and then tasks wake in the workload's order.
 - A task that wakes on a higher level preempts the running one, which keeps its place and the rest of its turn.

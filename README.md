@@ -1,6 +1,6 @@
 # Feedback Queue Tuner
 
-`mlfq` runs a workload under simulated multilevel feedback queues, searches for the best table of time slices, and exposes tasks that cheat by yielding just before their turn ends.
+`mlfq` runs a workload under simulated multilevel feedback queues, searches for the best table of time slices, allowance and boost, and exposes tasks that cheat by yielding just before their turn ends.
 
     stet build -o tmp/mlfq
     tmp/mlfq tune examples/desktop.txt
@@ -22,11 +22,33 @@
     browser                43     7       0  not suspected
     miner                 379   254     254  SUSPECT on levels 0, 1, 2, 3
 
-If some tasks are suspects under the textbook table and not under the winner, with the same settings, `tune` names them after its ranking, in the workload's order:
+If some tasks are suspects under the textbook table and not under the winner, both with the winning allowance and boost, `tune` names them after its ranking, in the workload's order:
 
     Suspected under the textbook table, but not the recommended one: zed, abe
 
 `mlfq tune --help` lists the options. It exits with 1 for a workload that can't be run, 2 for a wrong option or an unreadable file, and 3 if output was lost. A closed pipe, as with `| head`, may end it quietly with 141.
+
+## Meeting deadlines
+examples/deadlines.txt is the same desktop, with `deadline 5ms` for audio and `deadline 33ms` for video. Under the table above, 12 of audio's runs are late, and 58 of video's. Give `tune` lists of allowances and boosts, and it finds a policy that misses none:
+
+    tmp/mlfq tune examples/deadlines.txt --allowance 1,2,4 --boost 50ms,100ms,1s
+
+Here's part of what that prints:
+
+    Tried 9,000 tables, and recommend 1ms,1.2ms,5ms,32ms with allowance 1 and boost 50ms.
+
+    Rank               Score  Allowance  Boost  Slices
+       1    0 missed, 2.1346          1   50ms  1ms,1.2ms,5ms,32ms
+       2    0 missed, 2.1369          1   50ms  1ms,1.2ms,5ms,28ms
+    8840  378 missed, 4.0024          1   50ms  10ms,20ms,40ms,80ms (the textbook table)
+
+    Task   Deadline  Runs  Missed  Slowest
+    audio       5ms  2000       0    3.3ms
+    video      33ms   560       0   31.6ms
+
+If the recommendation misses any run, `tune` still exits with 0, and its second line is `No table that was tried meets every deadline.`
+
+The lists work without deadlines too. Each pair of an allowance and a boost gets the search that it would get alone, with `--tries` tables of its own, and a repeated value counts once. The textbook table that's marked is the winning pair's. `run` takes no lists.
 
 ## Workloads
 Each line is a task, and `#` begins a comment. Times are written as `250us`, `1.5ms` or `2s`.
@@ -47,16 +69,17 @@ Each line is a task, and `#` begins a comment. Times are written as `250us`, `1.
 - **Queues.** There's one processor, and up to 64 levels. The highest task that's ready runs, and tasks on one level take turns of one slice.
 - **Sinking.** A task drops a level when it has used that level's allowance, which is `--allowance` slices' worth. Yielding gives it a new turn, but not a new allowance. Every `--boost`, all tasks go back to the top.
 - **Response time** runs from when a task arrives or wakes until it next runs.
-- **The score** is the mean of the tasks' slowdowns, and lower is better. A slowdown is the time for which a task ran or wanted to, divided by the time that it ran. So a delay matters most to a light task, and a switch counts by the delay that it causes.
+- **A missed run** is one that took longer than its task's deadline, so exactly on time is met. It's timed from when the task becomes ready for it, on arriving or after the previous run and its wait, until its computing is complete. A dodge doesn't restart that clock. Deadlines never change a schedule.
+- **The score** is the mean of the tasks' slowdowns, and lower is better. If any task has a deadline, all tasks' missed runs come first, as in `70 missed, 2.1987`, and slowdown decides between equal counts. A slowdown is the time for which a task ran or wanted to, divided by the time that it ran. So a delay matters most to a light task, and a switch counts by the delay that it causes.
 - **Cheating.** A yield is *late* if it's in a turn's last tenth. It's a *dodge* if the task then waits for less time than it had run in that turn. A task is a suspect on a level where it dodged at least 5 times, in turns that took at least half of its time there. Where no single level makes it one, the same test is applied to its levels added together, and the verdict is `SUSPECT across levels`. A turn that a boost cut short doesn't count.
-- **The search** starts from a textbook table and a grid, and then tries the neighbors of the best so far. It may miss a better table that it didn't try, so raise `--tries` to look harder. The example's 1,000 tries take about 0.1s on four cores.
+- **The search** starts from a textbook table and a grid, and then tries the neighbors of the best so far. It may miss a better table that it didn't try, so raise `--tries` to look harder. The example's 1,000 tries take about 0.1s on four cores, and the second example's 9,000 about 3s.
 
 ## Limits
 - **Signs of cheating aren't proof.** An honest task whose bursts happen to fit a table can be a suspect. A cheater whose margin is over a tenth of the turn, such as `dodge 20us` with 100us slices, shows no signs. `run` judges only the table that it's given, and `tune` the recommended and textbook ones, so bursts that were cut to fit some other table may show none.
 - **Switching has no weight of its own** in the score. With switches of 100us, the example's best table spends 2% of the time on them.
-- **Only the slices are tuned.** The allowance and the time between boosts are options. An allowance is a whole number of slices, the same at each level.
+- **Only the slices are searched for.** The allowance and the time between boosts are chosen from the lists that you give. An allowance is a whole number of slices, the same at each level.
 - **The search never tries slices that get shorter on the way down,** though such a table may score better. `run` takes any table.
-- **The time taken grows with turns and tries,** since each turn is simulated for each table. A run that fits the clock isn't refused for its length, and shows no progress. Tuning `run 1h` takes about 20s, and `run 1y` would take days.
+- **The time taken grows with turns, tries and pairs,** since each turn is simulated for each table. A run that fits the clock isn't refused for its length, and shows no progress. Tuning `run 1h` takes about 20s, and `run 1y` would take days.
 - **A long task name pads every row** of the tables that it's in.
 - **A workload's lines end with LF or CR LF.** A CR by itself doesn't end a line, or a comment.
 
@@ -76,28 +99,35 @@ These hold for every workload and policy. They don't say that a run ends, or tha
 - Adding a task puts it at the back of its queue, and removing one takes only the pick. Merging puts the lower queues behind the top one, in order. None of those allocates, and nor does a pick.
 
 **The recommendation.**
-- Every table that's scored reaches the ranking, which is in order of score. Simulating any of them again, under the same settings, gives the same score.
-- `tune` scores tables under the same settings that `run` would take from those options, and recommends the first in the ranking. Its output ends with exactly the report that `run` prints for that workload, table and settings. Turning options into settings, and writing a table or a figure as text, are only tested.
-- A slowdown and the score are the ratio and the mean that are described above, rounded to four places. That's given each task's totals, and the mean is of the rounded slowdowns.
+- Every table that's scored reaches the ranking, which is in order of missed runs, and then of slowdown. Simulating any of them again, under its own settings, gives the same score, misses included.
+- The ranking has just the tables that each pair's own search tries, so the recommendation is never worse than that of any one pair alone. The order of ties is only tested.
+- `tune` searches under every pair from its lists, and no other, and recommends the first in the ranking. Its output ends with exactly the report that `run` prints for that workload, table and settings. Reading the lists, counting a repeated value once, and writing a table or a figure as text are only tested.
+- A slowdown and the score's slowdown are the ratio and the mean that are described above, rounded to four places. That's given each task's totals, and the mean is of the rounded slowdowns.
+
+**Deadlines.**
+- Exactly the tasks that have deadlines get a stopwatch, which holds that deadline and starts when the task arrives.
+- A stop in the middle of a run, such as a dodge, counts for nothing and doesn't restart its clock. A complete run counts once, and is missed exactly when it took longer than the deadline. The next run's clock starts when the wait is over. That's given the time of each stop, and what the task had computed by then. Passing those to the right stopwatch is only tested.
+- A task has misses exactly when its slowest run is over its deadline. The score's count is the sum of the tasks' misses.
 
 **Cheating.**
 - A yield is late exactly when some of its turn is left, but no more than a tenth. It's a dodge exactly when it's late, and the task then waits for less time than it ran.
 - Adding a yield to a task's tallies counts it once, on its own level. The suspect levels are exactly those with at least 5 dodges, whose turns took at least half of the tally's time. Adding up that time is only tested.
 - Given its tallies, a task's verdict is "not suspected" exactly when it meets that test neither on a level nor on all levels together. It's `SUSPECT across levels` exactly when it meets it only on all of them together.
-- The tasks that `tune` warns of are exactly the suspects under the textbook table that aren't suspects under the recommended one, with the same settings. Which table is the textbook one is only tested. So is writing the line: its words, its place, the names' order, and that it's left out when there are none.
+- The tasks that `tune` warns of are exactly the suspects under the textbook table that aren't suspects under the recommended one, both with the winner's settings. Which table is the textbook one is only tested. So is writing the line: its words, its place, the names' order, and that it's left out when there are none.
 
 **Lost output.** If writing a report or the help fails, the exit code is 3. That a lost trace gives 3 is only tested.
 
 ### Only tested
 - The rest of the simulation: when a turn ends, and so that a slice is kept to at all, which tasks go to the back of a queue, the order of tasks that wake together, and that each yield comes where the workload says, with the right details. Generated workloads are compared with a plain version that goes one microsecond at a time, and with the same workloads stretched to long times.
 - That the figures and the trace get the audited events and no others, and that those are added up rightly. The figures are compared with ones that are worked out from the plain version.
+- That a whole simulation's runs, misses and slowest times are right, and that deadlines never change a schedule. Generated workloads are compared with the plain version, and with themselves without deadlines.
 - That a run ends, and that no task starves. Generated workloads are held to a limit on how long a ready task waits.
 - That a pick takes constant time. It has no loop, and a script runs 100,000 tasks under a time limit.
 - That the printed options read back as the same policy, which is the last link in a rerun. Tests give `run` the line that `tune` printed, and compare the output.
 - Which tables the search tries, and how good its best is.
 - That each task's row has its own verdict, from the right tallies. Printed verdicts are compared with ones that are worked out from the plain version.
 - That suspicion depends only on what a task does. Generated workloads are rewritten as the plain bursts that they ran, and have to show the same signs.
-- Reading workloads and options, and how the figures are laid out.
+- Reading workloads and options, and how the figures are laid out, including when `tune` says that no table meets every deadline.
 
 ### Checked at run time
 Arithmetic and indexes are checked as the program runs, so a slip there would stop it. A run that would take the clock past 2^60 microseconds is refused. That happens at once if a task couldn't finish by then even alone, and otherwise when the clock gets there.

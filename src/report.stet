@@ -4,7 +4,7 @@ import ./cheating { Signs }
 import ./figures { Figures, Score, Slowdown, no_slowdown, rounded_ratio }
 import ./policy { Policy }
 import ./times
-import ./tuner { Tuning }
+import ./tuner { Trial, Tuning }
 import ./workload { Count, Workload }
 
 // Runs the workload, and describes what happened.
@@ -33,7 +33,9 @@ fn with_signs(tasks: Workload, policy: Policy, signs: [Signs]) -> Text {
 // Lists the best tables, and ends with just what `run` prints for the best of all.
 pub fn of_tuning(tasks: Workload, tuning: Tuning, top: Count) -> Text {
   // The first in the ranking is the one that's recommended, and the one whose figures are printed.
-  claim if succeeds { result.starts_with(headline(tuning)) }
+  claim if succeeds {
+    result.starts_with(headline(tuning.ranking.size, tuning.ranking[0], has_several_pairs(tuning)))
+  }
 
   claim if succeeds { result.ends_with(of_run(tasks, tuning.ranking[0].policy)) }
 
@@ -54,7 +56,7 @@ pub fn of_tuning(tasks: Workload, tuning: Tuning, top: Count) -> Text {
   under_best = cheating.watch(tasks, best)
   under_textbook = cheating.watch(tasks, tuning.textbook.policy)
   [
-    headline(tuning),
+    headline(tuning.ranking.size, tuning.ranking[0], has_several_pairs(tuning)),
     ranking_table(tuning, top, has_deadlines(tasks))
       + warning(hidden_suspects(tasks, under_textbook, under_best)),
     "To get these figures again, give `mlfq run` this workload and the policy's options.\n",
@@ -83,17 +85,16 @@ fn warning(names: [Text]) -> Text {
   "\nSuspected under the textbook table, but not the recommended one: {names.join(", ")}\n"
 }
 
-fn headline(tuning: Tuning) -> Text {
-  best = tuning.ranking[0]
+fn headline(tries: Size, best: Trial, names_pair: Bool) -> Text {
   var choice = slices_text(best.policy.slices)
-  if has_several_pairs(tuning) {
+  if names_pair {
     settings = best.policy.settings
     choice += " with allowance {settings.slices_per_allowance}"
     choice += " and boost {times.format(settings.boost_period)}"
   }
 
   // No table misses fewer runs than the best one.
-  "Tried {tuning.ranking.size.with_noun("table", "tables")}, and recommend {choice}.\n"
+  "Tried {tries.with_noun("table", "tables")}, and recommend {choice}.\n"
     + if best.score.missed > 0 { "No table that was tried meets every deadline.\n" } else { "" }
 }
 

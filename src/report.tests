@@ -106,7 +106,7 @@ test "several pairs are named, even if only the winner's rows are listed" {
     ranking: [trial_of(90, 12, 500, 10_000), trial_of(10_000, 1, 500, 20_000), textbook],
   }
 
-  expect headline(tuning)
+  expect headline(3, tuning.ranking[0], has_several_pairs(tuning))
     == "Tried 3 tables, and recommend 90us with allowance 12 and boost 500us.\n"
   expect ranking_table(tuning, 1, false).lines() == [
     "Rank   Score  Allowance  Boost  Slices",

@@ -16,10 +16,12 @@ None.
 10. A run counts as missed exactly when it took longer than its task's deadline, however many pieces it ran in. It's timed from when the task became ready for it until its computing is complete, and a dodge doesn't restart that clock.
 11. Deadlines never change a schedule.
 12. Each pair of an allowance and a boost gets the very search that it would get alone.
+13. With `--tick`, every slice that `tune` prints is a whole number of ticks, and at least one.
+14. Without `--tick`, no slice is rounded, so a report is the same as with a tick of 1us.
 
 ## Other rules
 - Time is in whole microseconds, and a finer time in a workload or an option is rounded down.
-- An allowance over 2^60 microseconds is a wrong option. `tune` stops for it if any table that it tries has one, under any pair. It also stops if any of its runs would pass the clock's limit.
+- An allowance over 2^60 microseconds is a wrong option. `tune` stops for it if any table that it tries has one, under any pair, and that includes a slice that `--tick` rounds up past the limit. It also stops if any of its runs would pass the clock's limit.
 - Values in a list are compared after rounding, so `--boost 1us,1.5us` is one boost. `run` refuses even a list that repeats one value, such as `--allowance 2,2`.
 - If an option is given twice, only the last one is read. It doesn't add to a list.
 - Like `start`, a `deadline` can't come between a `run` and its `wait`.
@@ -31,7 +33,9 @@ None.
 - A task with `dodge` uses the whole of a turn that's no longer than its margin.
 - A yield at the very end of a turn isn't late, since the task used the whole turn.
 - The tuner's slices are `--shortest`, `--longest` and round numbers about 12% apart between them. `run` takes any table.
-- The textbook table starts at the first of those lengths from 10ms up, about doubles at each level, and stops at `--longest`. Each pair tries it first, and the winning pair's is always listed.
+- `--tick` rounds those lengths before the search, and not its results afterward, so that rules 5, 6 and 9 hold of the tables as they're printed. The recommendation may therefore differ from the one without `--tick`, rounded by hand.
+- Tables that round to the same slices use up just one of `--tries`. A whole number of ticks that none of the lengths rounds to isn't tried, such as 13ms with `--tick 1ms`.
+- The textbook table starts at the first of those lengths from 10ms up, about doubles at each level, and stops at `--longest`. Only then is it rounded to ticks. Each pair tries it first, and the winning pair's is always listed.
 - Each slowdown is rounded to four places, and then so is their mean. Ties go to the earlier allowance in its list, then the earlier boost, and then the table that was tried first.
 - The same workload and options always give the same output, on any number of cores.
 - A trace may show several boosts with nothing between them as one, the last.

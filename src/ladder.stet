@@ -25,12 +25,41 @@ pub fn between(shortest: Span, longest: Span) -> List<Span> {
   rungs
 }
 
+// Rounds each rung to ticks. Those that come out the same become one.
+pub fn in_ticks(rungs: [Span], tick: Span) -> List<Int> {
+  var rounded = rungs.map(length => round_to_ticks(length, tick))
+  rounded.dedup()
+  rounded
+}
+
+// Returns the nearest whole number of ticks, as a time. A half goes up, and it's never less than
+// one tick. It isn't a Span, since it can be past the clock's limit.
+pub fn round_to_ticks(length: Span, tick: Span) -> Int { max((length + tick / 2) / tick, 1) * tick }
+
 expect between(7, 7) == [7]
 expect between(1, 13) == [1, 2, 3, 4, 5, 6, 7, 8, 9, 10, 11, 12, 13]
 expect between(750, 1300) == [750, 800, 900, 1000, 1100, 1200, 1300]
+
+expect round_to_ticks(10_000, 4000) == 12_000 and round_to_ticks(9999, 4000) == 8000
+expect round_to_ticks(9000, 4000) == 8000 and round_to_ticks(250, 1000) == 1000
+expect round_to_ticks(4, 3) == 3 and round_to_ticks(5, 3) == 6
+expect round_to_ticks(1 << 60, (1 << 59) + 1) == (1 << 60) + 2
+expect in_ticks(between(100, 2500), 1000) == [1000, 2000, 3000]
 
 test "a ladder rises from one end to the other" (a: Span, b: Span) {
   rungs = between(min(a, b), max(a, b))
   expect rungs.first() == min(a, b) and rungs.last() == max(a, b)
   for at in 1..rungs.size { expect rungs[at - 1] < rungs[at] }
+}
+
+test "a ladder still rises in ticks, and ticks of 1us leave it alone" (
+  a: Span,
+  b: Span,
+  tick: Span,
+) {
+  rungs = between(min(a, b), max(a, b))
+  expect in_ticks(rungs, 1) == rungs
+
+  rounded = in_ticks(rungs, tick)
+  for at in 1..rounded.size { expect rounded[at - 1] < rounded[at] }
 }

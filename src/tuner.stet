@@ -4,10 +4,13 @@
 // A search starts with a textbook table and a coarse grid. Then it keeps taking the best table
 // whose neighbors haven't been tried, and trying those. Nothing is random, and each batch is chosen
 // before it's shared among the cores, so the same search always gives the same answer.
+//
+// The ladder is rounded to ticks before the search begins. So a table is scored just as it's
+// printed, and tables that would round to the same slices are one table.
 import parallel
 import ./figures { Score }
 import ./ladder { rungs_per_doubling }
-import ./policy { Choices, Policy, Settings, Slices }
+import ./policy { AllowanceTooLong, Choices, Policy, Settings, Slices }
 import ./queues { max_levels }
 import ./simulation
 import ./times { Span }
@@ -15,7 +18,7 @@ import ./workload { Count, Workload }
 
 pub type LevelCount = Int where 1 <= it <= max_levels
 
-pub data Search { levels: LevelCount, shortest: Span, longest: Span, tries: Count }
+pub data Search { levels: LevelCount, shortest: Span, longest: Span, tries: Count, tick: Span = 1 }
   where shortest <= longest
 
 pub data Trial { policy: Policy, score: Score }
@@ -142,9 +145,10 @@ fn explore(tasks: Workload, settings: Settings, search: Search) -> List<Trial> {
     }
   }
 
-  rungs = ladder.between(search.shortest, search.longest)
+  lengths = ladder.between(search.shortest, search.longest)
+  rungs = ladder.in_ticks(lengths, search.tick)
   var tried = List<Trial>(), seen = Set<Table>(), leads = Leads {}
-  var proposed = [textbook(rungs, search.levels)] + grid(rungs.size, search.levels)
+  var proposed = [textbook(lengths, rungs, search)] + grid(rungs.size, search.levels)
   loop {
     invariant every try_tables(_, _, _) returned trials {
       every trial in trials { tried.has(trial) }
@@ -158,13 +162,19 @@ fn explore(tasks: Workload, settings: Settings, search: Search) -> List<Trial> {
       }
     }
 
-    trials = try_tables(tasks, settings, batch.map(table => table.map(rung => rungs[rung])))
+    trials = try_tables(tasks, settings, batch.map(table => slices_of(table, rungs)))
     for at, trial in trials { leads.add(batch[at], trial.score) }
     tried.append(trials)
     if tried.size == search.tries { return tried }
     most_promising = leads.take_best() else return tried
     proposed = neighbors(most_promising, rungs.size)
   }
+}
+
+// A rung that was rounded up past the clock's limit only stops a search that tries it. An allowance
+// is at least a slice, so that would be too long as well.
+fn slices_of(table: Table, rungs: [Int]) -> List<Span> {
+  table.map(rung => Span.of(rungs[rung]) else fail AllowanceTooLong {})
 }
 
 // The tables whose neighbors haven't been tried. One that repeats an earlier score usually differs
@@ -205,10 +215,14 @@ spec fn is_repeatable(tasks: Workload, trial: Trial) -> Bool {
   figures.measure(tasks, trial.policy) returns again and again.score() == trial.score
 }
 
-// Starts at the first rung from 10ms up, and about doubles at each level until the ladder ends.
-fn textbook(rungs: [Span], levels: LevelCount) -> Table {
-  top = rungs.partition_point(slice => slice < textbook_top_slice)
-  List.filled_by(levels, level => min(top + level * rungs_per_doubling, rungs.size - 1))
+// Starts at the first length from 10ms up, and about doubles at each level until the lengths end.
+// It counts along the lengths before they're rounded, and gives the rung that each one rounds to.
+fn textbook(lengths: [Span], rungs: [Int], search: Search) -> Table {
+  top = lengths.partition_point(slice => slice < textbook_top_slice)
+  List.filled_by(search.levels, level => {
+    length = lengths[min(top + level * rungs_per_doubling, lengths.size - 1)]
+    rungs.find(ladder.round_to_ticks(length, search.tick)) else panic("each length has a rung")
+  })
 }
 
 // Returns tables that rise evenly from the top level to the bottom one. The coarsest grid comes

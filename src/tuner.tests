@@ -134,3 +134,56 @@ test "several choices are ranked together, each with the search that it would ge
     )
     .is_sorted()
 }
+
+type Tick = Int where 1 <= it <= 70
+
+// Rounds as the ticket words it, by adding ticks for as long as that gets no further away.
+fn rounded_by_hand(trial: Trial, tick: Span) -> Slices {
+  trial.policy.slices.map(slice => {
+    var rounded = tick
+    while (rounded + tick - slice).abs() <= (rounded - slice).abs() { rounded += tick }
+    rounded
+  })
+}
+
+test "a full search in ticks tries just what the plain tables round to, once each" (
+  small: SmallWorkload,
+  deadlines: SmallDeadlines,
+  policy: SmallPolicy,
+  tick: Tick,
+) {
+  tasks = small.tasks_with(deadlines)
+  Policy { slices, settings } = policy.policy()
+  search = Search { levels: 2, shortest: 10 + slices[0], longest: 47, tries: Int.max_value() }
+  plain = tune(tasks, [settings], search)
+  found = tune(tasks, [settings], Search { ..search, tick })
+  expect found.ranking.map(trial => trial.policy.slices).sorted()
+    == Set.of(plain.ranking.map(trial => rounded_by_hand(trial, tick))).keys().sorted()
+
+  for trial in found.ranking {
+    expect figures.measure(tasks, trial.policy).score() == trial.score
+  }
+}
+
+test "the textbook table in ticks is the plain one, rounded" (levels: LevelCount, tick: Tick) {
+  tasks = workload.parse("alone: run 1ms")
+  (shortest, longest) = each((100, 200_000), (10_400, 90_001), (300, 7777))
+  search = Search { levels, shortest, longest, tries: 1 }
+  long_tick = tick * each(250, 333)
+  expect tune(tasks, [usual], Search { ..search, tick: long_tick }).textbook.policy.slices
+    == rounded_by_hand(tune(tasks, [usual], search).textbook, long_tick)
+}
+
+test "tables that round to the same slices use up one try" {
+  search = Search { levels: 4, shortest: 100, longest: 200_000, tries: 200, tick: 4000 }
+  ranking = tune(desktop(), [usual], search).ranking
+  expect ranking.size == 200 and Set.of(ranking.map(trial => trial.policy.slices)).size == 200
+}
+
+test "a slice that rounds up past the clock's limit only stops a search that tries it" {
+  settings = Settings { ..usual, slices_per_allowance: 1 }
+  tick = (1 << 59) + 1
+  search = Search { levels: 1, shortest: 100, longest: 1 << 60, tries: 1, tick }
+  expect tune(desktop(), [settings], search).ranking[0].policy.slices == [tick]
+  expect tune(desktop(), [settings], Search { ..search, tries: 2 }) fails AllowanceTooLong {}
+}

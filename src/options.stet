@@ -38,6 +38,7 @@ pub data Tune {
   levels: LevelCount = 4,                        // how many queues there are
   shortest: Length = Length { micros: 100 },     // the shortest slice to try
   longest: Length = Length { micros: 200_000 },  // the longest slice to try
+  tick: Length = Length { micros: 1 },           // round each slice to whole timer ticks this long
   tries: AtLeastOne = 1000,                      // tables to try per allowance and boost
   top: AtLeastOne = 5,                           // how many of the best tables to list
 } where shortest.micros <= longest.micros, "--shortest is above --longest"
@@ -50,7 +51,10 @@ pub Options is cli.Cli {
 }
 
 pub Run is cli.Cli { slices as "--slices TIMES" }
-pub Tune is cli.Cli { shortest as "--shortest TIME", longest as "--longest TIME" }
+
+pub Tune is cli.Cli {
+  shortest as "--shortest TIME", longest as "--longest TIME", tick as "--tick TIME"
+}
 
 // Pairs each allowance with each boost. A repeated value counts once, in its first place. For `run`
 // there's just one pair.
@@ -73,7 +77,13 @@ pub fn Options.choices(self) -> Choices {
 }
 
 pub fn Tune.search(self) -> Search {
-  Search { levels: @levels, shortest: @shortest.micros, longest: @longest.micros, tries: @tries }
+  Search {
+    levels: @levels,
+    shortest: @shortest.micros,
+    longest: @longest.micros,
+    tries: @tries,
+    tick: @tick.micros,
+  }
 }
 
 // These are used in place of Duration so that every time is read by `times.parse`, as a workload's

@@ -397,6 +397,8 @@ test "tune warns of exactly the tasks that run suspects only under the textbook 
     + "abe: run {7 * longest}us, dodge 1us\n"
 
   search = "--levels {small.policy().slices.size} --shortest 8us --longest {longest}us --tries 12"
+    + each("", " --tick 3us")
+
   settings = settings_text(small)
   with_tool(() => {
     tuned = run_command("tune - {search} {settings}", input: input).stdout
@@ -1018,5 +1020,42 @@ test "tune's help has --tick, and run's doesn't" with scenarios {
   with_tool(() => {
     expect run_command("tune --help").stdout.contains("\n  --tick TIME ")
     expect not run_command("run --help").stdout.contains("--tick")
+  })
+}
+
+type Tick = Int where 1 <= it <= 70
+
+test "with --tick, every printed slice is whole ticks, and a rerun gives the same figures" (
+  tasks: SmallWorkload,
+  deadlines: SmallDeadlines,
+  small: SmallPolicy,
+  tick: Tick,
+) with scenarios {
+  input = tasks.tasks_with(deadlines).map(task => task_line(task)).join("")
+  levels = small.policy().slices.size
+  search = "--levels {levels} --shortest 1us --longest 50us --tries 12 --top 12 --tick {tick}us"
+  settings = settings_text(small)
+  with_tool(() => {
+    // This ties the first line and the Policy line to the first rank, and the levels to `run`.
+    expect_same_rerun(input, search, settings)
+
+    tuned = run_command("tune - {search} {settings}", input: input).stdout
+    ranking = tuned.cut_text("  Slices\n").1?.cut_text("\n\n").0 else panic("no ranking")
+    tables = ranking.lines().map(row => ranking_cells(row)[2])
+    expect tuned.starts_with("Tried {Set.of(tables).size} table")
+    for slice in tables.join(",").split(',') {
+      expect times.parse(slice) is some(micros) and micros >= tick and micros % tick == 0
+    }
+  })
+}
+
+// zed's bursts are cut to fit 12ms, which is the textbook table only once it's rounded.
+test "the warning is about the rounded tables" with scenarios {
+  arguments = "tune - --levels 1 --shortest 9ms --longest 10ms --tick 4ms"
+  input = "zed: run 11.9ms, repeat 12\neditor: run 1ms, wait 1ms, repeat 12"
+  with_tool(() => {
+    output = run_command(arguments, input: input).stdout
+    expect output.starts_with("Tried 2 tables, and recommend 8ms.\n")
+    expect after_label(output, "Suspected under the textbook table,").ends_with(": zed")
   })
 }

@@ -13,6 +13,10 @@ timeout 120 "$PROGRAM" tune tasks --levels 64 --shortest 1ms --tries 8 > out
 grep -q '^Tried 8 tables' out
 grep -q '^Computing  1000s ' out
 
+timeout 120 "$PROGRAM" tune tasks --levels 64 --tick 4ms --tries 8 > out
+grep -q '^Tried 8 tables' out
+grep -q '^Computing  1000s ' out
+
 # Every task has a deadline that can't be met.
 sed 's/$/, deadline 5ms/' tasks > hurried
 timeout 120 "$PROGRAM" tune hurried --shortest 1ms --tries 2 --allowance 1,2 --boost 1ms,1s > out

@@ -25,8 +25,15 @@ pub fn between(shortest: Span, longest: Span) -> List<Span> {
   rungs
 }
 
+// Whether a kernel that counts in these ticks can be given a slice of this length.
+pub spec fn is_whole_ticks(length: Int, tick: Span) -> Bool {
+  length >= tick and length % tick == 0
+}
+
 // Rounds each rung to ticks. Those that come out the same become one.
 pub fn in_ticks(rungs: [Span], tick: Span) -> List<Int> {
+  claim every rung in result { is_whole_ticks(rung, tick) }
+
   var rounded = rungs.map(length => round_to_ticks(length, tick))
   rounded.dedup()
   rounded
@@ -34,7 +41,18 @@ pub fn in_ticks(rungs: [Span], tick: Span) -> List<Int> {
 
 // Returns the nearest whole number of ticks, as a time. A half goes up, and it's never less than
 // one tick. It isn't a Span, since it can be past the clock's limit.
-pub fn round_to_ticks(length: Span, tick: Span) -> Int { max((length + tick / 2) / tick, 1) * tick }
+pub fn round_to_ticks(length: Span, tick: Span) -> Int {
+  claim is_whole_ticks(result, tick)
+
+  // No other whole number of ticks is nearer, and one that's just as near is shorter.
+  claim 2 * length < 2 * result + tick
+  claim 2 * length >= 2 * result - tick or result == tick
+
+  // Without --tick, nothing is rounded.
+  claim if tick == 1 { result == length }
+
+  max((length + tick / 2) / tick, 1) * tick
+}
 
 expect between(7, 7) == [7]
 expect between(1, 13) == [1, 2, 3, 4, 5, 6, 7, 8, 9, 10, 11, 12, 13]

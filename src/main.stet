@@ -63,6 +63,13 @@ fn execute(given: Options) {
     }
   }
 
+  // Every table in that report is in whole ticks of --tick.
+  claim if given.command is :tune(_, tune) {
+    every tuner.tune(_, _, _) returned tuning {
+      every trial in tuning.ranking { trial.is_in_ticks(tune.tick.micros) }
+    }
+  }
+
   // Nothing is printed after the report.
   claim never uses Stdout except [io.write_stdout, print_timeline]
   claim before print_timeline(_, _) { not io.write_stdout called }

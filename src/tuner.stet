@@ -87,6 +87,12 @@ pub fn tune(tasks: Workload, choices: Choices, search: Search) -> Tuning {
     result.textbook.policy.settings == result.ranking[0].policy.settings
   }
 
+  // Every slice is a whole number of ticks, and at least one.
+  claim if succeeds {
+    result.textbook.is_in_ticks(search.tick)
+      and every trial in result.ranking { trial.is_in_ticks(search.tick) }
+  }
+
   var tried = List<Trial>(), textbooks = List<Trial>()
   for at, settings in choices {
     invariant every done in 0..at {
@@ -145,6 +151,10 @@ fn explore(tasks: Workload, settings: Settings, search: Search) -> List<Trial> {
     }
   }
 
+  claim if succeeds {
+    every trial in result { trial.is_in_ticks(search.tick) }
+  }
+
   lengths = ladder.between(search.shortest, search.longest)
   rungs = ladder.in_ticks(lengths, search.tick)
   var tried = List<Trial>(), seen = Set<Table>(), leads = Leads {}
@@ -153,6 +163,8 @@ fn explore(tasks: Workload, settings: Settings, search: Search) -> List<Trial> {
     invariant every try_tables(_, _, _) returned trials {
       every trial in trials { tried.has(trial) }
     }
+
+    invariant every trial in tried { trial.is_in_ticks(search.tick) }
 
     var batch = List<Table>()
     for table in proposed {
@@ -174,6 +186,10 @@ fn explore(tasks: Workload, settings: Settings, search: Search) -> List<Trial> {
 // A rung that was rounded up past the clock's limit only stops a search that tries it. An allowance
 // is at least a slice, so that would be too long as well.
 fn slices_of(table: Table, rungs: [Int]) -> List<Span> {
+  claim if succeeds {
+    every slice in result { rungs.has(slice) }
+  }
+
   table.map(rung => Span.of(rungs[rung]) else fail AllowanceTooLong {})
 }
 
@@ -213,6 +229,10 @@ fn try_table(tasks: Workload, settings: Settings, slices: Slices) -> Trial {
 // there would be in the claim too.
 spec fn is_repeatable(tasks: Workload, trial: Trial) -> Bool {
   figures.measure(tasks, trial.policy) returns again and again.score() == trial.score
+}
+
+pub spec fn Trial.is_in_ticks(self, tick: Span) -> Bool {
+  every slice in @policy.slices { ladder.is_whole_ticks(slice, tick) }
 }
 
 // Starts at the first length from 10ms up, and about doubles at each level until the lengths end.

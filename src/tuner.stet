@@ -95,6 +95,8 @@ pub fn tune(tasks: Workload, choices: Choices, search: Search) -> Tuning {
 
   var tried = List<Trial>(), textbooks = List<Trial>()
   for at, settings in choices {
+    // `tried` holds just what the searches so far have tried. The prover can find the first three
+    // of these by itself, but only with a long search.
     invariant every done in 0..at {
       explore(tasks, choices[done], search) returns alone
         and every trial in alone { tried.has(trial) }

@@ -50,6 +50,23 @@ If the recommendation misses any run, `tune` still exits with 0, and its second 
 
 The lists work without deadlines too. Each pair of an allowance and a boost gets the search that it would get alone, with `--tries` tables of its own, and a repeated value counts once. The textbook table that's marked is the winning pair's. `run` takes no lists.
 
+## Whole timer ticks
+A kernel counts a slice in timer ticks. Give `tune` the length of a tick, and every slice that it prints is a whole number of them:
+
+    tmp/mlfq tune examples/desktop.txt --tick 4ms
+
+Here's part of what that prints:
+
+    Tried 1,000 tables, and recommend 4ms,8ms,24ms,28ms.
+
+    Rank   Score  Slices
+       1  2.2405  4ms,8ms,24ms,28ms
+     888  2.5699  12ms,20ms,40ms,80ms (the textbook table)
+
+A slice goes to the nearest whole number of ticks, a half goes up, and it's never less than one tick. That may take it outside `--shortest` and `--longest`. Tables that round to the same slices count as one. A level's allowance follows its rounded slice, but the boost, the switch cost and the workload's times aren't rounded.
+
+Tables are rounded before they're scored, so the figures are those of the slices that you copy, and `run` needs no `--tick` to repeat them. The winner may differ from the first example's, rounded by hand: that would be 4ms,4ms,12ms,16ms, which scores 2.2699.
+
 ## Workloads
 Each line is a task, and `#` begins a comment. Times are written as `250us`, `1.5ms` or `2s`.
 
@@ -103,6 +120,10 @@ These hold for every workload and policy. They don't say that a run ends, or tha
 - The ranking has just the tables that each pair's own search tries, so the recommendation is never worse than that of any one pair alone. The order of ties is only tested.
 - `tune` searches under every pair from its lists, and no other, and recommends the first in the ranking. Its output ends with exactly the report that `run` prints for that workload, table and settings. Reading the lists, counting a repeated value once, and writing a table or a figure as text are only tested.
 - A slowdown and the score's slowdown are the ratio and the mean that are described above, rounded to four places. That's given each task's totals, and the mean is of the rounded slowdowns.
+
+**Ticks.**
+- With `--tick`, every slice of every table in the ranking, and of the textbook table, is a whole number of ticks, and at least one. What's proved of the recommendation holds of those rounded tables. Reading the tick, and writing the slices as text, are only tested.
+- Rounding a length gives the nearest whole number of ticks, with a half going up, and at least one. The default tick of 1us changes no length. That the tables tried are the usual ones rounded, each counted once, and that the textbook table is the usual one rounded, are only tested.
 
 **Deadlines.**
 - Exactly the tasks that have deadlines get a stopwatch, which holds that deadline and starts when the task arrives.

@@ -42,7 +42,7 @@ grep -q '^Score      0 missed, ' punctual
 "$PROGRAM" run "$deadlines" $(sed -n 's/^Policy *//p' punctual) > rerun
 sed -n '/^Policy/,$p' punctual | diff - rerun
 
-# In ticks of 4ms, each of both pairs' tables has whole ticks, and a rerun still agrees.
+# With --tick, both pairs' tables are all different and in whole ticks, and a rerun still agrees.
 "$PROGRAM" tune "$deadlines" --tick 4ms --allowance 1,2 --boost 50ms --top 2000 > ticked
 awk '/^Rank/ { listing = 1; next } /^$/ { listing = 0 } listing { print $5, $7 }' ticked > tables
 test "$(sort -u tables | wc -l)" -eq 2000

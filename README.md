@@ -102,7 +102,7 @@ Each line is a task, and `#` begins a comment. Times are written as `250us`, `1.
 
 ## What's proved, and what's tested
 ### Proved
-These hold for every workload and policy. They don't say that a run ends, or that it isn't refused.
+These hold for every workload and policy. They don't say that a run ends, or that it isn't refused. They're about what the tool works out: reading the workload and the options, and writing the answers as text, are only tested.
 
 **The event loop.** src/audit.stet states the rules in terms of a run's events, and the real loop is proved to keep them at each event that it reports. The audit costs nothing at run time.
 - A task drops one level at the moment when it has used up that level's allowance, and never sooner. Only its total since the last boost counts, however that was cut into pieces. At the bottom level it stays where it is.
@@ -116,25 +116,29 @@ These hold for every workload and policy. They don't say that a run ends, or tha
 - Adding a task puts it at the back of its queue, and removing one takes only the pick. Merging puts the lower queues behind the top one, in order. None of those allocates, and nor does a pick.
 
 **The recommendation.**
-- Every table that's scored reaches the ranking, which is in order of missed runs, and then of slowdown. Simulating any of them again, under its own settings, gives the same score, misses included.
-- The ranking has just the tables that each pair's own search tries, so the recommendation is never worse than that of any one pair alone. The order of ties is only tested.
-- `tune` searches under every pair from its lists, and no other, and recommends the first in the ranking. Its output ends with exactly the report that `run` prints for that workload, table and settings. Reading the lists, counting a repeated value once, and writing a table or a figure as text are only tested.
-- A slowdown and the score's slowdown are the ratio and the mean that are described above, rounded to four places. That's given each task's totals, and the mean is of the rounded slowdowns.
+- Every table that's scored reaches the ranking, which is in order of missed runs, and then of slowdown. `tune` recommends the first. The order of ties is only tested.
+- Simulating a ranked table again, under its own settings, gives the same score, misses included.
+- `tune` searches under every pair from its lists, and no other. Each pair tries the tables that it would try alone, so the recommendation is never worse than that of any one pair. That a repeated value counts once is only tested.
+- `tune`'s output ends with exactly the report that `run` prints for the winning table and settings.
+- Given each task's totals, its slowdown is the ratio that's described above, rounded to four places. The score has the mean of those, rounded again.
 
 **Ticks.**
-- With `--tick`, every slice of every table in the ranking, and of the textbook table, is a whole number of ticks, and at least one. What's proved of the recommendation holds of those rounded tables. Reading the tick, and writing the slices as text, are only tested.
-- Rounding a length gives the nearest whole number of ticks, with a half going up, and at least one. The default tick of 1us changes no length. That the tables tried are the usual ones rounded, each counted once, and that the textbook table is the usual one rounded, are only tested.
+- With `--tick`, every slice in the ranking and in the textbook table is a whole number of ticks, and at least one. What's proved of the recommendation holds of those rounded tables.
+- Rounding a length gives the nearest whole number of ticks, with a half going up, and at least one. A tick of 1us changes no length.
+- It's only tested that the tables tried and the textbook table are the usual ones rounded, and that equal tables count once.
 
-**Deadlines.**
+**Deadlines.** Each task that has a deadline is timed by a stopwatch, and these rules are proved of the stopwatch. It's only tested that it's told rightly of its task's stops, and that its counts reach the score and the report.
 - Exactly the tasks that have deadlines get a stopwatch, which holds that deadline and starts when the task arrives.
-- A stop in the middle of a run, such as a dodge, counts for nothing and doesn't restart its clock. A complete run counts once, and is missed exactly when it took longer than the deadline. The next run's clock starts when the wait is over. That's given the time of each stop, and what the task had computed by then. Passing those to the right stopwatch is only tested.
-- A task has misses exactly when its slowest run is over its deadline. The score's count is the sum of the tasks' misses.
+- A stop in the middle of a run, such as a dodge, counts for nothing and doesn't restart its clock.
+- A complete run counts once, and is missed exactly when it took longer than the deadline. The next run's clock starts when the wait is over.
+- A task has misses exactly when its slowest run is over its deadline. The score's count is the sum of the stopwatches' misses.
 
-**Cheating.**
+**Cheating.** A task is judged by its tallies: its yields, dodges and time on each level. It's only tested that the tallies match what the task did, and that every suspect gets a row in the report.
 - A yield is late exactly when some of its turn is left, but no more than a tenth. It's a dodge exactly when it's late, and the task then waits for less time than it ran.
-- Adding a yield to a task's tallies counts it once, on its own level. The suspect levels are exactly those with at least 5 dodges, whose turns took at least half of the tally's time. Adding up that time is only tested.
-- Given its tallies, a task's verdict is "not suspected" exactly when it meets that test neither on a level nor on all levels together. It's `SUSPECT across levels` exactly when it meets it only on all of them together.
-- The tasks that `tune` warns of are exactly the suspects under the textbook table that aren't suspects under the recommended one, both with the winner's settings. Which table is the textbook one is only tested. So is writing the line: its words, its place, the names' order, and that it's left out when there are none.
+- Adding a yield to the tallies counts it once, on its own level.
+- A task is a suspect on a level exactly when it has at least 5 dodges there, in turns that took at least half of its time there.
+- Its verdict is "not suspected" exactly when it meets that test neither on a level nor on all levels together. It's `SUSPECT across levels` exactly when it meets it only on all of them together.
+- For its warning, `tune` picks exactly the tasks that are suspects under the textbook table and not under the recommended one, both with the winner's settings. Which table is the textbook one is only tested. So is that the warning is then printed, with those names.
 
 **Lost output.** If writing a report or the help fails, the exit code is 3. That a lost trace gives 3 is only tested.
 

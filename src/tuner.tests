@@ -89,6 +89,29 @@ test "the search finds fewer misses, though that costs some slowdown" {
   expect found.score.missed == 0 and found.score.slowdown > by_slowdown.score.slowdown
 }
 
+const default_settings = Settings {
+  slices_per_allowance: 2,
+  boost_period: 1_000_000,
+  switch_cost: 10,
+}
+
+const default_search = Search { levels: 4, shortest: 100, longest: 200_000, tries: 1000 }
+
+test "a deadline that can't always be met doesn't get its task frozen" {
+  tasks = workload.parse(
+    "media: run 5ms, wait 8ms, repeat 100, deadline 10ms\nhog0: run 700ms\nhog1: run 100ms"
+  )
+
+  best = tune(tasks, [default_settings], default_search).ranking[0]
+  expect figures.measure(tasks, best.policy).stopwatches.values()[0].slowest < 20_000
+}
+
+test "10,000 tries find one of the few tables that meet every deadline" {
+  tasks = workload.parse("media: run 6ms, wait 7ms, repeat 100, deadline 11ms\nhog: run 800ms")
+  best = tune(tasks, [default_settings], Search { ..default_search, tries: 10_000 }).ranking[0]
+  expect figures.measure(tasks, best.policy).stopwatches.values()[0].missed == 0
+}
+
 test "more tries only add to those of a shorter search" {
   search = Search { levels: 4, shortest: 100, longest: 200_000, tries: 120 }
   fewer = each(1, 30, 90)

@@ -2,7 +2,6 @@ import ./figures
 import ./model
 import ./policy { Policy, Settings }
 import ./samples { SmallDeadlines, SmallPolicy, SmallWorkload }
-import ./simulation { Event }
 
 fn Stopwatch.counts(self) -> (Int, Int, Int) { (@runs, @missed, @slowest) }
 
@@ -44,25 +43,6 @@ test "a run can take the whole clock, and its last wait may go past it" {
   expect found.stopwatches.values().map(watch => watch.counts()) == [(1, 1, longest)]
 }
 
-// Works out how long each of a task's runs took from the plain version's events, which have a `ran`
-// for each microsecond. A run begins at the last wake-up before its first microsecond.
-fn plain_run_times(events: [(Int, Event)], task: Task, id: Int) -> List<Int> {
-  var wakes = List<Int>(), ticks = List<Int>()
-  for (at, event) in events {
-    if event is :woke(woken, _) and woken == id { wakes.push(at) }
-    if event is :ran(running, _, _) and running == id { ticks.push(at) }
-  }
-
-  var run_times = List<Int>(), first = 0
-  for burst in List.filled(task.repeat, task.bursts).flat_map(pass => pass) {
-    ready_at = wakes.last_where(wake => wake <= ticks[first]) else panic("a task wakes to run")
-    first += burst.run
-    run_times.push(ticks[first - 1] + 1 - ready_at)
-  }
-
-  run_times
-}
-
 test "runs and misses agree with the plain version's" (
   small: SmallWorkload,
   deadlines: SmallDeadlines,
@@ -73,7 +53,7 @@ test "runs and misses agree with the plain version's" (
   var expected = List<(Int, (Int, Int, Int))>()
   for id, task in tasks {
     deadline = task.deadline else continue
-    run_times = plain_run_times(events, task, id)
+    run_times = model.run_times(events, task, id)
     slowest = run_times.max() else panic("a task has a run")
     expected.push((id, (run_times.size, run_times.count(time => time > deadline), slowest)))
   }

@@ -120,3 +120,22 @@ fn Model.tick(edit self, now: Int, id: TaskId) {
   @tasks[id] = task
   if wait is not none { @leave_queue(id) } else if is_turn_over { @go_to_back(id) }
 }
+
+// Works out how long each of a task's runs took from the plain version's events, which have a `ran`
+// for each microsecond. A run begins at the last wake-up before its first microsecond.
+pub fn run_times(history: [(Int, Event)], task: Task, id: Int) -> List<Int> {
+  var wakes = List<Int>(), ticks = List<Int>()
+  for (at, event) in history {
+    if event is :woke(woken, _) and woken == id { wakes.push(at) }
+    if event is :ran(running, _, _) and running == id { ticks.push(at) }
+  }
+
+  var took = List<Int>(), first = 0
+  for burst in List.filled(task.repeat, task.bursts).flat_map(pass => pass) {
+    ready_at = wakes.last_where(wake => wake <= ticks[first]) else panic("a task wakes to run")
+    first += burst.run
+    took.push(ticks[first - 1] + 1 - ready_at)
+  }
+
+  took
+}

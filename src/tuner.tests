@@ -1,3 +1,4 @@
+import ./model
 import ./samples { SmallDeadlines, SmallPolicy, SmallWorkload }
 
 type Tries = Int where 1 <= it <= 60
@@ -110,6 +111,53 @@ test "10,000 tries find one of the few tables that meet every deadline" {
   tasks = workload.parse("media: run 6ms, wait 7ms, repeat 100, deadline 11ms\nhog: run 800ms")
   best = tune(tasks, [default_settings], Search { ..default_search, tries: 10_000 }).ranking[0]
   expect figures.measure(tasks, best.policy).stopwatches.values()[0].missed == 0
+}
+
+// How a policy treats the tasks: the time by which their runs overshoot their deadlines in the
+// plain version, and then their slowdown.
+fn plain_harm(tasks: Workload, policy: Policy) -> (Int, i128) {
+  events = model.events(tasks, policy)
+  var overshoot = 0
+  for id, task in tasks {
+    deadline = task.deadline else continue
+    overshoot += model.run_times(events, task, id).sum(time => max(time - deadline, 0))
+  }
+
+  (overshoot, figures.measure(tasks, policy).score().slowdown)
+}
+
+test "tables are ranked by how late their runs are, then by slowdown, and then as they were tried" (
+  small: SmallWorkload,
+  deadlines: SmallDeadlines,
+  policies: [SmallPolicy; 2],
+) {
+  tasks = small.tasks_with(deadlines)
+  choices: Choices = Set.of(policies.map(policy => policy.policy().settings)).keys()
+  search = Search { levels: 2, shortest: 1, longest: 60, tries: 6 }
+  tried = choices.flat_map(settings => explore(tasks, settings, search))
+  expect tune(tasks, choices, search).ranking
+    == tried
+      .map(trial => (plain_harm(tasks, trial.policy), trial))
+      .sorted_by(pair => pair.0)
+      .map(pair => pair.1)
+}
+
+test "after the grid, the search looks around the table whose runs are least late" (
+  small: SmallWorkload,
+  deadlines: SmallDeadlines,
+  policy: SmallPolicy,
+) {
+  tasks = small.tasks_with(deadlines)
+  search = Search { levels: 1, shortest: 1, longest: 60, tries: 9 + moves.size }
+  rungs = ladder.in_ticks(ladder.between(search.shortest, search.longest), 1)
+  tried = explore(tasks, policy.policy().settings, search).map(trial => trial.policy)
+
+  // On one level the grid has nine tables, and here the textbook table is one of them.
+  best = tried[..9].min_by(start => plain_harm(tasks, start)) else panic("there's a grid")
+  rung = rungs.find(best.slices[0]) else panic("a slice is on the ladder")
+  for table in neighbors([rung], rungs.size) {
+    expect tried.has(Policy { ..best, slices: slices_of(table, rungs) })
+  }
 }
 
 test "more tries only add to those of a shorter search" {

@@ -8,12 +8,12 @@ None.
 2. Every boost lifts every task to the top level, whether it's running, queued or waiting.
 3. The task that runs is the first in the highest queue that isn't empty, and finding it takes constant time.
 4. No task is lost or starved: each gets exactly the processor time that it asked for.
-5. The recommendation has the best score of all that were tried, so it's never worse than tuning any one of its pairs of an allowance and a boost alone. Fewer missed runs is better, and slowdown decides between equal counts.
-6. Rerunning the printed policy gives exactly the printed figures, misses included.
+5. The recommendation has the best score of all that were tried, so it's never worse than tuning any one of its pairs of an allowance and a boost alone. Less lateness is better, and slowdown decides between equal totals. The count of misses decides nothing, in the ranking or in the search.
+6. Rerunning the printed policy gives exactly the printed figures, misses and lateness included.
 7. A task is suspected of cheating only for what it does, and never for how the workload describes it.
 8. A task is a suspect exactly when it meets the test on one level or on all levels together. The test is at least 5 dodges, in turns that took at least half of its time.
 9. `tune`'s warning names exactly the tasks that `run` suspects under the textbook table and doesn't under the recommended one, both with the winning allowance and boost.
-10. A run counts as missed exactly when it took longer than its task's deadline, however many pieces it ran in. It's timed from when the task became ready for it until its computing is complete, and a dodge doesn't restart that clock.
+10. A run counts as missed exactly when it took longer than its task's deadline, however many pieces it ran in. It's timed from when the task became ready for it until its computing is complete, and a dodge doesn't restart that clock. Lateness is the time by which each missed run exceeded its deadline, added up exactly over all tasks, even past the clock's limit.
 11. Deadlines never change a schedule.
 12. Each pair of an allowance and a boost gets the very search that it would get alone.
 13. With `--tick`, every slice that `tune` prints is a whole number of ticks, and at least one.

@@ -35,16 +35,16 @@ examples/deadlines.txt is the same desktop, with `deadline 5ms` for audio and `d
 
 Here's part of what that prints:
 
-    Tried 9,000 tables, and recommend 1ms,1.2ms,5ms,32ms with allowance 1 and boost 50ms.
+    Tried 9,000 tables, and recommend 1.2ms,1.8ms,4.5ms,28ms with allowance 1 and boost 50ms.
 
-    Rank               Score  Allowance  Boost  Slices
-       1    0 missed, 2.1346          1   50ms  1ms,1.2ms,5ms,32ms
-       2    0 missed, 2.1369          1   50ms  1ms,1.2ms,5ms,28ms
-    8840  378 missed, 4.0024          1   50ms  10ms,20ms,40ms,80ms (the textbook table)
+    Rank                           Score  Allowance  Boost  Slices
+       1                0 missed, 2.1167          1   50ms  1.2ms,1.8ms,4.5ms,28ms
+       2                0 missed, 2.1198          1   50ms  1.2ms,1.8ms,4.5ms,32ms
+    8901  378 missed by 4.55068s, 4.0024          1   50ms  10ms,20ms,40ms,80ms (the textbook table)
 
     Task   Deadline  Runs  Missed  Slowest
-    audio       5ms  2000       0    3.3ms
-    video      33ms   560       0   31.6ms
+    audio       5ms  2000       0   3.89ms
+    video      33ms   560       0  32.66ms
 
 If the recommendation misses any run, `tune` still exits with 0, and its second line is `No table that was tried meets every deadline.`
 
@@ -87,14 +87,15 @@ Each line is a task, and `#` begins a comment. Times are written as `250us`, `1.
 - **Sinking.** A task drops a level when it has used that level's allowance, which is `--allowance` slices' worth. Yielding gives it a new turn, but not a new allowance. Every `--boost`, all tasks go back to the top.
 - **Response time** runs from when a task arrives or wakes until it next runs.
 - **A missed run** is one that took longer than its task's deadline, so exactly on time is met. It's timed from when the task becomes ready for it, on arriving or after the previous run and its wait, until its computing is complete. A dodge doesn't restart that clock. Deadlines never change a schedule.
-- **The score** is the mean of the tasks' slowdowns, and lower is better. If any task has a deadline, all tasks' missed runs come first, as in `70 missed, 2.1987`, and slowdown decides between equal counts. A slowdown is the time for which a task ran or wanted to, divided by the time that it ran. So a delay matters most to a light task, and a switch counts by the delay that it causes.
+- **The score** is the mean of the tasks' slowdowns, and lower is better. If any task has a deadline, *lateness* comes first, as in `70 missed by 764.49ms, 2.1987`. That's the time by which each missed run exceeded its deadline, added up exactly over all tasks. Slowdown decides between equal totals, and the count of misses decides nothing. A slowdown is the time for which a task ran or wanted to, divided by the time that it ran. So a delay matters most to a light task, and a switch counts by the delay that it causes.
 - **Cheating.** A yield is *late* if it's in a turn's last tenth. It's a *dodge* if the task then waits for less time than it had run in that turn. A task is a suspect on a level where it dodged at least 5 times, in turns that took at least half of its time there. Where no single level makes it one, the same test is applied to its levels added together, and the verdict is `SUSPECT across levels`. A turn that a boost cut short doesn't count.
-- **The search** starts from a textbook table and a grid, and then tries the neighbors of the best so far. It may miss a better table that it didn't try, so raise `--tries` to look harder. The example's 1,000 tries take about 0.1s on four cores, and the second example's 9,000 about 3s.
+- **The search** starts from a textbook table and a grid, and then tries the neighbors of the best so far. The example's 1,000 tries take about 0.1s on four cores, and the second example's 9,000 about 3s.
 
 ## Limits
 - **Signs of cheating aren't proof.** An honest task whose bursts happen to fit a table can be a suspect. A cheater whose margin is over a tenth of the turn, such as `dodge 20us` with 100us slices, shows no signs. `run` judges only the table that it's given, and `tune` the recommended and textbook ones, so bursts that were cut to fit some other table may show none.
 - **Switching has no weight of its own** in the score. With switches of 100us, the example's best table spends 2% of the time on them.
 - **Only the slices are searched for.** The allowance and the time between boosts are chosen from the lists that you give. An allowance is a whole number of slices, the same at each level.
+- **The search doesn't always succeed.** It may overlook a better table, even one that meets every deadline when none that it tried does. Raise `--tries` to look harder, or lower `--longest` to spend the tries on shorter slices.
 - **The search never tries slices that get shorter on the way down,** though such a table may score better. `run` takes any table.
 - **The time taken grows with turns, tries and pairs,** since each turn is simulated for each table. A run that fits the clock isn't refused for its length, and shows no progress. Tuning `run 1h` takes about 20s, and `run 1y` would take days.
 - **A long task name pads every row** of the tables that it's in.
@@ -116,8 +117,8 @@ These hold for every workload and policy. They don't say that a run ends, or tha
 - Adding a task puts it at the back of its queue, and removing one takes only the pick. Merging puts the lower queues behind the top one, in order. None of those allocates, and nor does a pick.
 
 **The recommendation.**
-- Every table that's scored reaches the ranking, which is in order of missed runs, and then of slowdown. `tune` recommends the first. The order of ties is only tested.
-- Simulating a ranked table again, under its own settings, gives the same score, misses included.
+- Every table that's scored reaches the ranking, which is in order of lateness, and then of slowdown. `tune` recommends the first. The order of ties is only tested.
+- Simulating a ranked table again, under its own settings, gives the same lateness, slowdown and count of misses.
 - `tune` searches under every pair from its lists, and no other. Each pair tries the tables that it would try alone, so the recommendation is never worse than that of any one pair. That a repeated value counts once is only tested.
 - `tune`'s output ends with exactly the report that `run` prints for the winning table and settings.
 - Given each task's totals, its slowdown is the ratio that's described above, rounded to four places. The score has the mean of those, rounded again.
@@ -130,8 +131,9 @@ These hold for every workload and policy. They don't say that a run ends, or tha
 **Deadlines.** Each task that has a deadline is timed by a stopwatch, and these rules are proved of the stopwatch. It's only tested that it's told rightly of its task's stops, and that its counts reach the score and the report.
 - Exactly the tasks that have deadlines get a stopwatch, which holds that deadline and starts when the task arrives.
 - A stop in the middle of a run, such as a dodge, counts for nothing and doesn't restart its clock.
-- A complete run counts once, and is missed exactly when it took longer than the deadline. The next run's clock starts when the wait is over.
-- A task has misses exactly when its slowest run is over its deadline. The score's count is the sum of the stopwatches' misses.
+- A complete run counts once, and is missed exactly when it took longer than the deadline. It adds just the time by which it was over to the task's lateness. The next run's clock starts when the wait is over.
+- A task has misses exactly when its slowest run is over its deadline, and exactly when it has any lateness. Its lateness is at least the time by which that run was over.
+- The score's lateness and the count beside it are the exact sums of the stopwatches'.
 
 **Cheating.** A task is judged by its tallies: its yields, dodges and time on each level. It's only tested that the tallies match what the task did, and that every suspect gets a row in the report.
 - A yield is late exactly when some of its turn is left, but no more than a tenth. It's a dodge exactly when it's late, and the task then waits for less time than it ran.
@@ -145,7 +147,7 @@ These hold for every workload and policy. They don't say that a run ends, or tha
 ### Only tested
 - The rest of the simulation: when a turn ends, and so that a slice is kept to at all, which tasks go to the back of a queue, the order of tasks that wake together, and that each yield comes where the workload says, with the right details. Generated workloads are compared with a plain version that goes one microsecond at a time, and with the same workloads stretched to long times.
 - That the figures and the trace get the audited events and no others, and that those are added up rightly. The figures are compared with ones that are worked out from the plain version.
-- That a whole simulation's runs, misses and slowest times are right, and that deadlines never change a schedule. Generated workloads are compared with the plain version, and with themselves without deadlines.
+- That a whole simulation's runs, misses, lateness and slowest times are right, and that deadlines never change a schedule. Generated workloads are compared with the plain version, and with themselves without deadlines.
 - That a run ends, and that no task starves. Generated workloads are held to a limit on how long a ready task waits.
 - That a pick takes constant time. It has no loop, and a script runs 100,000 tasks under a time limit.
 - That the printed options read back as the same policy, which is the last link in a rerun. Tests give `run` the line that `tune` printed, and compare the output.

@@ -9,6 +9,7 @@ pub type Stopwatch {
   pub readonly deadline: Span,
   pub readonly runs: Size = 0,
   pub readonly missed: Int = 0,
+  pub readonly lateness: Int = 0,  // The time by which the missed runs were over, added up.
   pub readonly slowest: Int = 0,
   ready_at: Int,             // When the task became ready for the current run.
   computed_before: Int = 0,  // What it computed in the runs before that one.
@@ -17,6 +18,9 @@ pub type Stopwatch {
 
   // A late run is never hidden behind a count of none, and a punctual task is never blamed.
   claim (@missed > 0) == (@slowest > @deadline)
+
+  // Lateness comes only from misses, and a long freeze always counts in full.
+  claim (@lateness > 0) == (@missed > 0) and @lateness >= max(@slowest - @deadline, 0)
 
 // Returns one for each task that has a deadline, in the workload's order.
 pub fn stopwatches(tasks: [Task]) -> Map<TaskId, Stopwatch> {
@@ -54,6 +58,7 @@ pub fn Stopwatch.note_stop(edit self, bursts: [Burst], at: Time, computed: Int) 
   claim if is_complete {
     @runs == old @runs + 1
       and @missed == old @missed + Int(run_time > old @deadline)
+      and @lateness == old @lateness + max(run_time - old @deadline, 0)
       and @slowest == max(old @slowest, run_time)
   }
 
@@ -69,7 +74,11 @@ pub fn Stopwatch.note_stop(edit self, bursts: [Burst], at: Time, computed: Int) 
 
   took = at - @ready_at
   @runs += 1
-  if took > @deadline { @missed += 1 }
+  if took > @deadline {
+    @missed += 1
+    @lateness += took - @deadline
+  }
+
   @slowest = max(@slowest, took)
   @ready_at = at + burst.wait
   @computed_before = computed

@@ -50,17 +50,19 @@ test "runs and misses agree with the plain version's" (
 ) {
   tasks = small.tasks_with(deadlines)
   events = model.events(tasks, policy.policy())
-  var expected = List<(Int, (Int, Int, Int))>()
+  var expected = List<(Int, (Int, Int, Int))>(), lateness = 0
   for id, task in tasks {
     deadline = task.deadline else continue
     run_times = model.run_times(events, task, id)
     slowest = run_times.max() else panic("a task has a run")
     expected.push((id, (run_times.size, run_times.count(time => time > deadline), slowest)))
+    lateness += run_times.sum(time => max(time - deadline, 0))
   }
 
   found = figures.measure(tasks, policy.policy())
   expect found.stopwatches.map((id, watch) => (Int(id), watch.counts())) == expected
-  expect found.score().missed == expected.sum(((_, counts)) => counts.1)
+  expect found.missed() == expected.sum(((_, counts)) => counts.1)
+  expect found.score().lateness == lateness
 
   // The other figures are what they'd be with no deadlines.
   expect figures.Figures { ..found, stopwatches: Map() }

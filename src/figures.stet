@@ -12,13 +12,15 @@ pub type Slowdown = i128
 
 pub const no_slowdown = 10_000
 
-// Lower is better. The fields are compared in this order, so fewer missed runs beats any slowdown.
-pub data Score { missed: Int, slowdown: Slowdown }
+// Lower is better. The fields are compared in this order, so less lateness beats any slowdown.
+// Tasks can be late at the same time, so their lateness can add up to far more than the clock
+// holds.
+pub data Score { lateness: i128, slowdown: Slowdown }
 
 pub Score is Ordered
 
 pub spec fn Score.is_no_worse_than(self, other: Score) -> Bool {
-  @missed < other.missed or (@missed == other.missed and @slowdown <= other.slowdown)
+  @lateness < other.lateness or (@lateness == other.lateness and @slowdown <= other.slowdown)
 }
 
 // A response is the time from a wake-up until the task next runs.
@@ -105,16 +107,22 @@ pub fn TaskFigures.slowdown(self) -> Slowdown {
   rounded_ratio(i128(@active) * no_slowdown, @computed)
 }
 
-// Adds up the missed runs, and takes the mean slowdown. Each task counts once in that, however
+// Adds up the lateness, and takes the mean slowdown. Each task counts once in that, however
 // often it wakes, so a cheater can't steer the tuner toward itself by yielding more.
 pub fn Figures.score(self) -> Score {
   claim is_nearest(result.slowdown, @tasks.sum(task => task.slowdown()), @tasks.size)
-  claim result.missed == @stopwatches.values().sum(stopwatch => stopwatch.missed)
+  claim result.lateness == @stopwatches.values().sum(stopwatch => i128(stopwatch.lateness))
 
   Score {
-    missed: @stopwatches.values().sum(stopwatch => stopwatch.missed),
+    lateness: @stopwatches.values().sum(stopwatch => i128(stopwatch.lateness)),
     slowdown: rounded_ratio(@tasks.sum(task => task.slowdown()), @tasks.size),
   }
+}
+
+pub fn Figures.missed(self) -> Int {
+  claim result == @stopwatches.values().sum(stopwatch => stopwatch.missed)
+
+  @stopwatches.values().sum(stopwatch => stopwatch.missed)
 }
 
 pub fn Figures.switches(self) -> Int { @tasks.sum(task => task.switches) }

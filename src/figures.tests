@@ -45,7 +45,7 @@ test "the figures of a run that was worked out by hand" {
   expect figures.switches() == 5 and figures.elapsed() == 26
   expect figures.tasks[1].mean_response() == 5
   expect figures.tasks.map(task => task.slowdown()) == [15_294, 35_000]
-  expect figures.score() == Score { missed: 0, slowdown: 25_147 }
+  expect figures.score() == Score { lateness: 0, slowdown: 25_147 }
 }
 
 test "a task that's alone, with free switches, isn't slowed" {
@@ -119,5 +119,5 @@ test "the figures agree with the plain version's" (workload: SmallWorkload, smal
 
 expect [14, 15, 16].map(amount => rounded_ratio(amount, 10)) == [1, 2, 2]
 
-expect Score { missed: 1, slowdown: 90_000 } < Score { missed: 2, slowdown: 10_000 }
-expect Score { missed: 2, slowdown: 10_000 } < Score { missed: 2, slowdown: 10_001 }
+expect Score { lateness: 1, slowdown: 90_000 } < Score { lateness: 2, slowdown: 10_000 }
+expect Score { lateness: 2, slowdown: 10_000 } < Score { lateness: 2, slowdown: 10_001 }

@@ -464,7 +464,7 @@ test "run counts the runs that take longer than their deadlines" with scenarios 
 
   stdout = """
     Policy     --slices 10ms --allowance 2 --boost 1s --switch-cost 10us
-    Score      3 missed, 2.2641 (the tasks' mean slowdown, where 1 is ideal)
+    Score      3 missed by 2.001ms, 2.2641 (the tasks' mean slowdown, where 1 is ideal)
     Elapsed    28.01ms
     Computing  12ms (42.84%)
     Switching  40us (0.14%) in 4 switches
@@ -500,7 +500,7 @@ test "a cheater's run is timed whole, across its dodges" with scenarios {
 
   stdout = """
     Policy     --slices 1ms,2ms --allowance 2 --boost 1s --switch-cost 10us
-    Score      1 missed, 1.6429 (the tasks' mean slowdown, where 1 is ideal)
+    Score      1 missed by 3.09ms, 1.6429 (the tasks' mean slowdown, where 1 is ideal)
     Elapsed    18.09ms
     Computing  16ms (88.45%)
     Switching  90us (0.50%) in 9 switches
@@ -527,7 +527,7 @@ test "a cheater's run is timed whole, across its dodges" with scenarios {
   with_tool(() => expect run_command(arguments, input: input) == CommandResult { stdout })
 }
 
-test "tune prefers fewer misses to a lower slowdown" with scenarios {
+test "tune prefers less lateness to a lower slowdown" with scenarios {
   arguments = "tune - --levels 1 --shortest 9ms --longest 10ms"
   input = """
     a: run 9.5ms
@@ -537,9 +537,9 @@ test "tune prefers fewer misses to a lower slowdown" with scenarios {
   stdout = """
     Tried 2 tables, and recommend 9ms.
 
-    Rank             Score  Slices
-       1  0 missed, 1.9864  9ms
-       2  1 missed, 1.5956  10ms (the textbook table)
+    Rank                     Score  Slices
+       1          0 missed, 1.9864  9ms
+       2  1 missed by 20us, 1.5956  10ms (the textbook table)
 
     To get these figures again, give `mlfq run` this workload and the policy's options.
 
@@ -567,13 +567,106 @@ test "tune prefers fewer misses to a lower slowdown" with scenarios {
   with_tool(() => expect run_command(arguments, input: input) == CommandResult { stdout })
 }
 
+test "tune prefers less lateness to fewer misses" with scenarios {
+  arguments = "tune - --levels 1 --shortest 9ms --longest 10ms --switch-cost 0us"
+  input = """
+    media: run 4ms, wait 5ms, repeat 4, deadline 7ms
+    hog: run 28ms
+    """
+
+  stdout = """
+    Tried 2 tables, and recommend 9ms.
+    No table that was tried meets every deadline.
+
+    Rank                    Score  Slices
+       1  3 missed by 3ms, 1.6607  9ms
+       2  2 missed by 4ms, 1.6206  10ms (the textbook table)
+
+    To get these figures again, give `mlfq run` this workload and the policy's options.
+
+    Policy     --slices 9ms --allowance 2 --boost 1s --switch-cost 0us
+    Score      3 missed by 3ms, 1.6607 (the tasks' mean slowdown, where 1 is ideal)
+    Elapsed    44ms
+    Computing  44ms (100.00%)
+    Switching  0us (0.00%) in 8 switches
+    Idle       0us (0.00%)
+
+    Level  Slice  Allowance  Computed    Share
+    0        9ms       18ms      44ms  100.00%
+
+    Task   Computed  Finished  Mean response  Worst response  Slowdown  Switches  Drops
+    media      16ms      43ms            3ms             4ms    1.7500         4      0
+    hog        28ms      44ms            4ms             4ms    1.5714         4      0
+
+    Task   Deadline  Runs  Missed  Slowest
+    media       7ms     4       3      8ms
+
+    No signs of cheating: no task yielded late.
+
+    """
+
+  with_tool(() => expect run_command(arguments, input: input) == CommandResult { stdout })
+}
+
+test "slowdown decides between equal lateness, whatever the counts" with scenarios {
+  arguments = "tune - --levels 1 --shortest 9ms --longest 10ms --switch-cost 0us"
+  input = """
+    media: run 7ms, wait 9ms, repeat 3, deadline 8ms
+    hog: run 29ms
+    """
+
+  stdout = """
+    Tried 2 tables, and recommend 9ms.
+    No table that was tried meets every deadline.
+
+    Rank                    Score  Slices
+       1  2 missed by 9ms, 1.5033  9ms
+       2  1 missed by 9ms, 1.6068  10ms (the textbook table)
+
+    To get these figures again, give `mlfq run` this workload and the policy's options.
+
+    Policy     --slices 9ms --allowance 2 --boost 1s --switch-cost 0us
+    Score      2 missed by 9ms, 1.5033 (the tasks' mean slowdown, where 1 is ideal)
+    Elapsed    50ms
+    Computing  50ms (100.00%)
+    Switching  0us (0.00%) in 5 switches
+    Idle       0us (0.00%)
+
+    Level  Slice  Allowance  Computed    Share
+    0        9ms       18ms      50ms  100.00%
+
+    Task   Computed  Finished  Mean response  Worst response  Slowdown  Switches  Drops
+    media      21ms      50ms        3.667ms             9ms    1.5238         3      0
+    hog        29ms      43ms            7ms             7ms    1.4828         2      0
+
+    Task   Deadline  Runs  Missed  Slowest
+    media       8ms     3       2     16ms
+
+    No signs of cheating: no task yielded late.
+
+    """
+
+  with_tool(() => expect run_command(arguments, input: input) == CommandResult { stdout })
+}
+
+test "lateness is exact past the clock's limit, and past 64 bits" with scenarios {
+  // Task n finishes at n * (10^16 + 1)us, so the total is 5050 * (10^16 + 1) - 100.
+  input = List.filled_by(100, id => "t{id}: run 1us, deadline 1us\n").join("")
+  settings = "--allowance 2 --boost 1s --switch-cost 10000000000s"
+  with_tool(() => {
+    output = run_command("run - --slices 1ms {settings}", input: input).stdout
+    expect after_label(output, "Score").starts_with("100 missed by 50500000000000.00495s, ")
+    expect_same_rerun(input, "--tries 3", settings)
+  })
+}
+
 test "tune says so when no table meets every deadline, and still exits with 0" with scenarios {
   ranking = """
     Tried 1 table, and recommend 10ms.
     No table that was tried meets every deadline.
 
-    Rank                Score  Slices
-       1  1200 missed, 1.0042  10ms (the textbook table)
+    Rank                          Score  Slices
+       1  1200 missed by 1.21ms, 1.0042  10ms (the textbook table)
 
     To get these figures again, give `mlfq run` this workload and the policy's options.
 
@@ -583,7 +676,7 @@ test "tune says so when no table meets every deadline, and still exits with 0" w
   input = "a: run 2us, repeat 1200, deadline 1us"
   with_tool(() => {
     figures = run_command("run - --slices 10ms", input: input).stdout
-    expect figures.contains("\nScore      1200 missed, 1.0042 (")
+    expect figures.contains("\nScore      1200 missed by 1.21ms, 1.0042 (")
     expect run_command("tune - --levels 1 --tries 1", input: input)
       == CommandResult { stdout: ranking + figures }
   })
@@ -646,17 +739,17 @@ test "a tie goes to the earlier boost, and the warning is about the winning pair
     Tried 8 tables, and recommend 9ms with allowance 5 and boost 2s.
     No table that was tried meets every deadline.
 
-    Rank              Score  Allowance  Boost  Slices
-       1   9 missed, 6.6097          5     2s  9ms
-       2   9 missed, 6.6097          5     1s  9ms
-       5  11 missed, 7.4347          5     2s  10ms (the textbook table)
+    Rank                         Score  Allowance  Boost  Slices
+       1   9 missed by 15.69ms, 6.6097          5     2s  9ms
+       2   9 missed by 15.69ms, 6.6097          5     1s  9ms
+       5  11 missed by 22.14ms, 7.4347          5     2s  10ms (the textbook table)
 
     Suspected under the textbook table, but not the recommended one: zed
 
     To get these figures again, give `mlfq run` this workload and the policy's options.
 
     Policy     --slices 9ms --allowance 5 --boost 2s --switch-cost 10us
-    Score      9 missed, 6.6097 (the tasks' mean slowdown, where 1 is ideal)
+    Score      9 missed by 15.69ms, 6.6097 (the tasks' mean slowdown, where 1 is ideal)
     Elapsed    132.06ms
     Computing  131.8ms (99.80%)
     Switching  260us (0.20%) in 26 switches
@@ -747,6 +840,20 @@ fn after_ranking(output: Str) -> Str {
   output.cut_text("\nRank ").1?.cut_text("\n\n").1 else panic("no ranking")
 }
 
+// Reads the lateness and the slowdown from the Score line of a workload that has deadlines.
+fn printed_score(output: Str) -> (Int, Int) {
+  (lateness, slowdown) = match after_label(output, "Score").words().list() {
+    ["0", "missed,", mean, ..] => ("0us", mean)
+    [_, "missed", "by", total, mean, ..] => (total.trim_suffix(","), mean)
+    else => panic("no score")
+  }
+
+  (
+    times.parse(lateness) else panic("no lateness"),
+    slowdown.replace(".", "").to_int() else panic("no slowdown"),
+  )
+}
+
 test "tuning lists ends as tuning the best of their pairs alone does, and as its rerun does" (
   tasks: SmallWorkload,
   deadlines: SmallDeadlines,
@@ -769,14 +876,7 @@ test "tuning lists ends as tuning the best of their pairs alone does, and as its
       }
     }
 
-    best = alone.sorted_by(output => {
-      [missed, _, slowdown, ..] = after_label(output, "Score").words().list() else panic("no score")
-      (
-        missed.to_int() else panic("no count"),
-        slowdown.replace(".", "").to_int() else panic("no slowdown"),
-      )
-    })[0]
-
+    best = alone.sorted_by(output => printed_score(output))[0]
     lists = "--allowance {allowances.join(",")} --boost {boosts.join(",")}"
     tuned = run_command("{tune} {lists}", input: input).stdout
     expect after_ranking(tuned) == after_ranking(best)
@@ -976,7 +1076,7 @@ test "tables that round to the same slices count once for each pair" with scenar
   with_tool(() => expect run_command(arguments, input: input) == CommandResult { stdout })
 }
 
-test "a search in ticks still prefers fewer misses" with scenarios {
+test "a search in ticks still prefers less lateness" with scenarios {
   arguments = "tune - --levels 1 --shortest 9ms --longest 10ms --tick 1ms"
   input = """
     backup: run 30ms
@@ -986,9 +1086,9 @@ test "a search in ticks still prefers fewer misses" with scenarios {
   stdout = """
     Tried 2 tables, and recommend 9ms.
 
-    Rank             Score  Slices
-       1  0 missed, 3.0389  9ms
-       2  1 missed, 3.2889  10ms (the textbook table)
+    Rank                      Score  Slices
+       1           0 missed, 3.0389  9ms
+       2  1 missed by 520us, 3.2889  10ms (the textbook table)
 
     To get these figures again, give `mlfq run` this workload and the policy's options.
 

@@ -9,7 +9,7 @@ type AtLeastOne = Int where it >= 1
 
 // Runs a workload under multilevel feedback queues, and tunes their slices, allowance and boost.
 // Each line of the workload is a task, such as "audio: start 1s, run 2ms, wait 8ms, repeat 100,
-// deadline 5ms". The best policy misses the fewest deadlines, and then has the least slowdown.
+// deadline 5ms". The best policy has the least total lateness, and then the least slowdown.
 pub data Options {
   // how many slices' worth a task may use on a level before it drops;
   // tune takes a list, as in 1,2,4

@@ -93,9 +93,9 @@ fn headline(tries: Size, best: Trial, names_pair: Bool) -> Text {
     choice += " and boost {times.format(settings.boost_period)}"
   }
 
-  // No table misses fewer runs than the best one.
+  // No table has less lateness than the best one, and any lateness is a miss.
   "Tried {tries.with_noun("table", "tables")}, and recommend {choice}.\n"
-    + if best.score.missed > 0 { "No table that was tried meets every deadline.\n" } else { "" }
+    + if best.score.lateness > 0 { "No table that was tried meets every deadline.\n" } else { "" }
 }
 
 fn has_several_pairs(tuning: Tuning) -> Bool {
@@ -112,7 +112,7 @@ fn ranking_table(tuning: Tuning, top: Count, shows_misses: Bool) -> Text {
   for at, trial in tuning.ranking {
     if at >= top and trial != tuning.textbook { continue }
     Policy { slices, settings } = trial.policy
-    var row: List<Text> = ["{at + 1}", score_text(trial.score, shows_misses)]
+    var row: List<Text> = ["{at + 1}", score_text(trial.score, trial.missed, shows_misses)]
     if shows_pairs {
       row += ["{settings.slices_per_allowance}", times.format(settings.boost_period)]
     }
@@ -141,7 +141,7 @@ fn summary(tasks: Workload, policy: Policy, found: Figures) -> Text {
   computed = found.computed()
   switching = found.switches() * policy.settings.switch_cost
   switches = found.switches().with_noun("switch", "switches")
-  score = score_text(found.score(), has_deadlines(tasks))
+  score = score_text(found.score(), found.missed(), has_deadlines(tasks))
   unicode.format_table(
     [
       ["Policy", options_text(policy)],
@@ -255,9 +255,11 @@ fn numeric_table(rows: [List<Text>]) -> Text {
 
 fn has_deadlines(tasks: Workload) -> Bool { tasks.any(task => task.deadline is not none) }
 
-fn score_text(score: Score, shows_misses: Bool) -> Text {
+fn score_text(score: Score, missed: Int, shows_misses: Bool) -> Text {
   slowdown = slowdown_text(score.slowdown)
-  if shows_misses { "{score.missed} missed, {slowdown}" } else { slowdown }
+  if not shows_misses { return slowdown }
+  if missed == 0 { return "0 missed, {slowdown}" }
+  "{missed} missed by {times.format(score.lateness)}, {slowdown}"
 }
 
 fn slowdown_text(slowdown: Slowdown) -> Text {

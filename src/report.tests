@@ -96,7 +96,11 @@ fn trial_of(
   slowdown: Int,
 ) -> tuner.Trial {
   settings = Settings { slices_per_allowance, boost_period, switch_cost: 0 }
-  tuner.Trial { policy: Policy { slices: [slice], settings }, score: Score { missed: 0, slowdown } }
+  tuner.Trial {
+    policy: Policy { slices: [slice], settings },
+    score: Score { lateness: 0, slowdown },
+    missed: 0,
+  }
 }
 
 test "several pairs are named, even if only the winner's rows are listed" {

@@ -20,17 +20,20 @@ pub fn add(time: Time, more: Time) -> Time { Time.of(time + more) else fail TooL
 pub fn parse(text: Str) -> Time? { Time.of((try time.parse_duration(text)).micros()) }
 
 // Writes a time exactly, in a form that `parse` and the command line read back. Unlike
-// `time.format_duration`, which writes µs, it keeps to what can be typed on any keyboard.
-pub fn format(micros: Time) -> Text {
+// `time.format_duration`, which writes µs, it keeps to what can be typed on any keyboard. It also
+// writes a total that's above `max_time`.
+pub fn format(micros: i128) -> Text {
+  require micros >= 0
+
   if micros < 1000 { return "{micros}us" }
   if micros < 1_000_000 { return "{with_fraction(micros, 3)}ms" }
   "{with_fraction(micros, 6)}s"
 }
 
 // Moves the decimal point to the left, and leaves out any zeros at the end of the fraction.
-fn with_fraction(number: Time, places: Int) -> Text {
+fn with_fraction(number: i128, places: Int) -> Text {
   unit = 10.pow(places)
-  var fraction = (number % unit).zero_pad(places)
+  var fraction = Int(number % unit).zero_pad(places)
   while fraction.ends_with("0") { _ = fraction.pop() }
   if fraction.is_empty() { "{number / unit}" } else { "{number / unit}.{fraction}" }
 }

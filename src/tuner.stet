@@ -21,7 +21,9 @@ pub type LevelCount = Int where 1 <= it <= max_levels
 pub data Search { levels: LevelCount, shortest: Span, longest: Span, tries: Count, tick: Span = 1 }
   where shortest <= longest
 
-pub data Trial { policy: Policy, score: Score }
+// The count of missed runs is only shown. It's kept out of the score so that it can decide nothing,
+// either in the ranking or in the search.
+pub data Trial { policy: Policy, score: Score, missed: Int }
 
 // `ranking` has every table that was tried, with the best first. `textbook` has the same settings
 // as the best.
@@ -75,7 +77,7 @@ pub fn tune(tasks: Workload, choices: Choices, search: Search) -> Tuning {
   // There's no other way for a table to be tried.
   claim never uses simulation.run except [try_tables]
 
-  // Running a ranked table again gives its score.
+  // Running a ranked table again gives its score and its misses.
   claim if succeeds {
     every trial in result.ranking {
       is_repeatable(tasks, trial) and choices.has(trial.policy.settings)
@@ -224,13 +226,16 @@ fn try_tables(tasks: Workload, settings: Settings, tables: [List<Span>]) -> List
 
 fn try_table(tasks: Workload, settings: Settings, slices: Slices) -> Trial {
   policy = Policy { slices, settings }
-  Trial { policy, score: figures.measure(tasks, policy).score() }
+  found = figures.measure(tasks, policy)
+  Trial { policy, score: found.score(), missed: found.missed() }
 }
 
-// Whether running the trial's policy again gives its score. It doesn't call `try_table`, or a slip
-// there would be in the claim too.
+// Whether running the trial's policy again gives its score and its misses. It doesn't call
+// `try_table`, or a slip there would be in the claim too.
 spec fn is_repeatable(tasks: Workload, trial: Trial) -> Bool {
-  figures.measure(tasks, trial.policy) returns again and again.score() == trial.score
+  figures.measure(tasks, trial.policy) returns again
+    and again.score() == trial.score
+    and again.missed() == trial.missed
 }
 
 pub spec fn Trial.is_in_ticks(self, tick: Span) -> Bool {

@@ -19,6 +19,7 @@ test "the recommended table has the best score, and every score can be repeated"
     expect ranking[0].score <= trial.score
     expect trial.policy.settings == settings
     expect figures.measure(tasks, trial.policy).score() == trial.score
+    expect figures.measure(tasks, trial.policy).missed() == trial.missed
     expect trial.policy.slices.size == search.levels and trial.policy.slices.is_sorted()
     expect trial.policy.slices.all(slice => search.shortest <= slice <= search.longest)
   }
@@ -60,7 +61,7 @@ test "a search of more than the default number of tries ranks every table that t
       for bottom in middle..rungs.size {
         slices: Slices = [rungs[top], rungs[middle], rungs[bottom]]
         score = figures.measure(tasks, Policy { slices, settings: usual }).score()
-        all.push(Trial { policy: Policy { slices, settings: usual }, score })
+        all.push(Trial { policy: Policy { slices, settings: usual }, score, missed: 0 })
       }
     }
   }
@@ -80,14 +81,14 @@ test "the default number of tries comes within 1% of trying all 6,545 tables" {
   expect found.ranking[0].score < found.textbook.score
 }
 
-test "the search finds fewer misses, though that costs some slowdown" {
+test "the search finds less lateness, though that costs some slowdown" {
   var tasks = desktop()
   tasks[2].deadline = 112_000
   search = Search { levels: 3, shortest: 500, longest: 20_000, tries: 300 }
   found = tune(tasks, [usual], search).ranking[0]
   by_slowdown = tune(desktop(), [usual], search).ranking[0]
-  expect figures.measure(tasks, by_slowdown.policy).score().missed > 0
-  expect found.score.missed == 0 and found.score.slowdown > by_slowdown.score.slowdown
+  expect figures.measure(tasks, by_slowdown.policy).missed() > 0
+  expect found.missed == 0 and found.score.slowdown > by_slowdown.score.slowdown
 }
 
 const default_settings = Settings {
@@ -198,7 +199,7 @@ test "several choices are ranked together, each with the search that it would ge
   expect together.ranking
     .map(
       trial => (
-        trial.score.missed,
+        trial.score.lateness,
         trial.score.slowdown,
         choices.find(trial.policy.settings) else panic("it wasn't a choice"),
       )

@@ -21,7 +21,7 @@ grep -q '^Computing  1000s ' out
 sed 's/$/, deadline 5ms/' tasks > hurried
 timeout 120 "$PROGRAM" tune hurried --shortest 1ms --tries 2 --allowance 1,2 --boost 1ms,1s > out
 grep -q '^Tried 8 tables' out
-grep -q '^Score      200000 missed, ' out
+grep -q '^Score      200000 missed by 75119574.17817s, ' out
 test "$(grep -c '^t[0-9]* *5ms  *2  *2 ' out)" -eq 100000
 
 # These lists make 250,000 pairs, which would take minutes if each were compared with the others.

@@ -31,7 +31,7 @@ grep -qx 'Suspected under the textbook table, but not the recommended one: miner
 # With deadlines, the table that's recommended without them misses 70 runs.
 deadlines="$(dirname "$0")/../examples/deadlines.txt"
 "$PROGRAM" run "$deadlines" $(sed -n 's/^Policy *//p' tuned) > late
-grep -q '^Score      70 missed, 2.1987 ' late
+grep -q '^Score      70 missed by 764.49ms, 2.1987 ' late
 grep -qx 'audio       5ms  2000      12  11.07ms' late
 grep -qx 'video      33ms   560      58  85.59ms' late
 
@@ -44,7 +44,8 @@ sed -n '/^Policy/,$p' punctual | diff - rerun
 
 # With --tick, both pairs' tables are all different and in whole ticks, and a rerun still agrees.
 "$PROGRAM" tune "$deadlines" --tick 4ms --allowance 1,2 --boost 50ms --top 2000 > ticked
-awk '/^Rank/ { listing = 1; next } /^$/ { listing = 0 } listing { print $5, $7 }' ticked > tables
+awk '/^Rank/ { listing = 1; next } /^$/ { listing = 0 } listing' ticked \
+  | sed 's/.*, //' | awk '{ print $2, $4 }' > tables
 test "$(sort -u tables | wc -l)" -eq 2000
 cut -d ' ' -f 2 tables | tr , '\n' | awk '!/^[1-9][0-9]*ms$/ || $0 % 4 != 0 { exit 1 }'
 "$PROGRAM" run "$deadlines" $(sed -n 's/^Policy *//p' ticked) > rerun

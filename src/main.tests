@@ -1159,3 +1159,135 @@ test "the warning is about the rounded tables" with scenarios {
     expect after_label(output, "Suspected under the textbook table,").ends_with(": zed")
   })
 }
+
+test "ticks don't silence the warning about a cheater" with scenarios {
+  arguments = "tune - --tries 1 --tick 4ms"
+  input = """
+    miner: run 9.9ms, repeat 400
+    editor: run 1ms, wait 1ms, repeat 12
+    """
+
+  stdout = """
+    Tried 1 table, and recommend 12ms,20ms,40ms,80ms.
+
+    Rank   Score  Slices
+       1  1.9245  12ms,20ms,40ms,80ms (the textbook table)
+
+    Suspected under the stock policy (--slices 10ms,20ms,40ms,80ms --allowance 2 --boost 1s), but not the recommended one: miner
+
+    To get these figures again, give `mlfq run` this workload and the policy's options.
+
+    Policy     --slices 12ms,20ms,40ms,80ms --allowance 2 --boost 1s --switch-cost 10us
+    Score      1.9245 (the tasks' mean slowdown, where 1 is ideal)
+    Elapsed    3.97225s
+    Computing  3.972s (99.99%)
+    Switching  250us (0.01%) in 25 switches
+    Idle       0us (0.00%)
+
+    Level  Slice  Allowance  Computed   Share
+    0       12ms       24ms     108ms   2.72%
+    1       20ms       40ms     160ms   4.03%
+    2       40ms       80ms     320ms   8.06%
+    3       80ms      160ms    3.384s  85.20%
+
+    Task    Computed  Finished  Mean response  Worst response  Slowdown  Switches  Drops
+    miner      3.96s  3.97225s            5us          1.02ms    1.0031        13     12
+    editor      12ms   45.15ms        1.846ms          9.92ms    2.8458        12      0
+
+    Signs of cheating  Yields  Late  Dodges  Verdict
+    miner                 399     1       1  not suspected
+    A late yield is in a turn's last tenth. It's a dodge if the task then waits less than it ran.
+    A suspect has at least 5 dodges, in turns that took at least half of its time, on a level or overall.
+
+    """
+
+  with_tool(() => expect run_command(arguments, input: input) == CommandResult { stdout })
+}
+
+test "lists and a short boost don't silence the warning about a cheater" with scenarios {
+  arguments = "tune - --tries 1 --allowance 1,4 --boost 8ms"
+  input = """
+    sly: run 600ms, dodge 20us
+    editor: run 1ms, wait 1ms, repeat 12
+    """
+
+  stdout = """
+    Tried 2 tables, and recommend 10ms,20ms,40ms,80ms with allowance 1 and boost 8ms.
+
+    Rank   Score  Allowance  Boost  Slices
+       1  4.0940          1    8ms  10ms,20ms,40ms,80ms (the textbook table)
+       2  4.0940          4    8ms  10ms,20ms,40ms,80ms
+
+    Suspected under the stock policy (--slices 10ms,20ms,40ms,80ms --allowance 2 --boost 1s), but not the recommended one: sly
+
+    To get these figures again, give `mlfq run` this workload and the policy's options.
+
+    Policy     --slices 10ms,20ms,40ms,80ms --allowance 1 --boost 8ms --switch-cost 10us
+    Score      4.0940 (the tasks' mean slowdown, where 1 is ideal)
+    Elapsed    612.25ms
+    Computing  612ms (99.96%)
+    Switching  250us (0.04%) in 25 switches
+    Idle       0us (0.00%)
+
+    Level  Slice  Allowance  Computed    Share
+    0       10ms       10ms     612ms  100.00%
+    1       20ms       20ms       0us    0.00%
+    2       40ms       40ms       0us    0.00%
+    3       80ms       80ms       0us    0.00%
+
+    Task    Computed  Finished  Mean response  Worst response  Slowdown  Switches  Drops
+    sly        600ms  612.25ms           10us            10us    1.0204        13      0
+    editor      12ms   97.01ms        6.168ms          8.01ms    7.1675        12      0
+
+    No signs of cheating: no task yielded late.
+
+    """
+
+  with_tool(() => expect run_command(arguments, input: input) == CommandResult { stdout })
+}
+
+test "the stock policy's warning follows the textbook table's, and repeats no name" with scenarios {
+  arguments = "tune - --levels 1 --shortest 9ms --longest 10ms"
+  input = """
+    wide: start 5s, run 75ms, repeat 24
+    zed: run 9.9ms, repeat 400
+    editor: run 1ms, wait 1ms, repeat 12
+    """
+
+  stdout = """
+    Tried 2 tables, and recommend 9ms.
+
+    Rank   Score  Slices
+       1  2.9021  9ms
+       2  3.7271  10ms (the textbook table)
+
+    Suspected under the textbook table, but not the recommended one: zed
+
+    Suspected under the stock policy (--slices 10ms,20ms,40ms,80ms --allowance 2 --boost 1s), but not the recommended one: wide
+
+    To get these figures again, give `mlfq run` this workload and the policy's options.
+
+    Policy     --slices 9ms --allowance 2 --boost 1s --switch-cost 10us
+    Score      2.9021 (the tasks' mean slowdown, where 1 is ideal)
+    Elapsed    6.80001s
+    Computing  5.772s (84.88%)
+    Switching  260us (0.00%) in 26 switches
+    Idle       1.02775s (15.11%)
+
+    Level  Slice  Allowance  Computed    Share
+    0        9ms       18ms    5.772s  100.00%
+
+    Task    Computed  Finished  Mean response  Worst response  Slowdown  Switches  Drops
+    wide        1.8s  6.80001s            0us            10us    1.0000         1      0
+    zed        3.96s  3.97225s           10us          1.02ms    1.0031        13      0
+    editor      12ms   91.44ms        5.703ms          9.02ms    6.7033        12      0
+
+    Signs of cheating  Yields  Late  Dodges  Verdict
+    zed                   399    20      20  not suspected
+    A late yield is in a turn's last tenth. It's a dodge if the task then waits less than it ran.
+    A suspect has at least 5 dodges, in turns that took at least half of its time, on a level or overall.
+
+    """
+
+  with_tool(() => expect run_command(arguments, input: input) == CommandResult { stdout })
+}

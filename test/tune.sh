@@ -25,7 +25,8 @@ test "$(awk '/SUSPECT/ { print $1 }' tuned)" = miner
 test "$(awk '/SUSPECT/ { print $1 }' unlucky)" = miner
 
 # A miner whose bursts are cut to fit the textbook table is named, though the winner clears it.
-sed 's/^miner:.*/miner: start 4s, run 9.9ms, repeat 300/' "$desktop" | "$PROGRAM" tune - > fitted
+fit_miner() { sed 's/^miner:.*/miner: start 4s, run 9.9ms, repeat 300/' "$1"; }
+fit_miner "$desktop" | "$PROGRAM" tune - > fitted
 grep -qx 'Suspected under the textbook table, but not the recommended one: miner' fitted
 
 # With deadlines, the table that's recommended without them misses 70 runs.
@@ -50,3 +51,10 @@ test "$(sort -u tables | wc -l)" -eq 2000
 cut -d ' ' -f 2 tables | tr , '\n' | awk '!/^[1-9][0-9]*ms$/ || $0 % 4 != 0 { exit 1 }'
 "$PROGRAM" run "$deadlines" $(sed -n 's/^Policy *//p' ticked) > rerun
 sed -n '/^Policy/,$p' ticked | diff - rerun
+
+# Neither ticks nor lists hide the fitted miner.
+stock='the stock policy (--slices 10ms,20ms,40ms,80ms --allowance 2 --boost 1s)'
+fit_miner "$desktop" | "$PROGRAM" tune - --tick 4ms > fitted
+grep -qx "Suspected under $stock, but not the recommended one: miner" fitted
+fit_miner "$deadlines" | "$PROGRAM" tune - --allowance 1,2,4 --boost 50ms,100ms,1s > fitted
+grep -qx "Suspected under $stock, but not the recommended one: miner" fitted

@@ -1291,3 +1291,50 @@ test "the stock policy's warning follows the textbook table's, and repeats no na
 
   with_tool(() => expect run_command(arguments, input: input) == CommandResult { stdout })
 }
+
+// Returns the tasks that `run` suspects under these options.
+fn suspects_under(options: Str, input: Str) -> List<Text> {
+  result = run_command("run - {options}", input: input)
+  expect result.exit_code == 0
+  suspects_in(result.stdout).map(name => "{name}")
+}
+
+test "whatever the options, tune names each of the stock policy's suspects once" (
+  rivals: SmallWorkload,
+  a: SmallPolicy,
+  b: SmallPolicy,
+  tick: Tick?,
+) with scenarios {
+  // zed and abe are cut to fit the stock policy's top slice, and wide its bottom one.
+  input = "zed: run 9.9ms, repeat 400\nwide: start 5s, run 75ms, repeat 24\n"
+    + rivals.tasks().map(task => task_line(task).replace("us", "ms")).join("")
+    + "sly: run 600ms, dodge 20us\nabe: start 8s, run 9.8ms, repeat 400\n"
+
+  switch_cost = "--switch-cost {a.switch_cost * b.boost_period}ms"
+  options = "--levels {a.policy().slices.size} --shortest 1ms --longest {1 + 9 * a.top}ms --tries 3"
+    + " --allowance {a.slices_per_allowance},{b.slices_per_allowance}"
+    + " --boost {a.boost_period}ms,{20 * b.boost_period}ms {switch_cost}"
+    + if tick is some(length) { " --tick {100 * length}us" } else { "" }
+
+  stock = "--slices 10ms,20ms,40ms,80ms --allowance 2 --boost 1s"
+  with_tool(() => {
+    tuned = run_command("tune - {options}", input: input).stdout
+    var named = suspects_in(tuned).map(name => "{name}")
+    named += warned_of(tuned, "the textbook table")
+    by_stock = warned_of(tuned, "the stock policy ({stock})")
+    suspects = suspects_under("{stock} {switch_cost}", input)
+    for suspect in suspects {
+      expect (named + by_stock).count(name => name == suspect) == 1
+    }
+
+    // Nobody else is accused, and the names are in the workload's order.
+    expect by_stock == suspects.filter(name => by_stock.has(name))
+  })
+}
+
+// Returns the names in the warning about this policy, if there is one.
+fn warned_of(output: Str, policy: Str) -> List<Text> {
+  label = "Suspected under {policy}, but not the recommended one:"
+  if not output.contains(label) { return [] }
+  after_label(output, label).split_text(", ").map(name => "{name}")
+}

@@ -1,7 +1,7 @@
 # Notes
 
 ## Open questions
-None.
+- Should `tune` still recommend a table if only the stock policy's run would pass the clock's limit? Today it exits with 1, as for any of its runs, since it couldn't name that policy's suspects. It takes an extreme case, such as `--switch-cost 1000y`.
 
 ## Rules that must always hold
 1. A task drops a level when it has used up that level's allowance, however many pieces it used it in, and never sooner.
@@ -12,12 +12,13 @@ None.
 6. Rerunning the printed policy gives exactly the printed figures, misses and lateness included.
 7. A task is suspected of cheating only for what it does, and never for how the workload describes it.
 8. A task is a suspect exactly when it meets the test on one level or on all levels together. The test is at least 5 dodges, in turns that took at least half of its time.
-9. `tune`'s warning names exactly the tasks that `run` suspects under the textbook table and doesn't under the recommended one, both with the winning allowance and boost.
+9. `tune`'s textbook warning names exactly the tasks that `run` suspects under the textbook table and doesn't under the recommended one, both with the winning allowance and boost.
 10. A run counts as missed exactly when it took longer than its task's deadline, however many pieces it ran in. It's timed from when the task became ready for it until its computing is complete, and a dodge doesn't restart that clock. Lateness is the time by which each missed run exceeded its deadline, added up exactly over all tasks, even past the clock's limit.
 11. Deadlines never change a schedule.
 12. Each pair of an allowance and a boost gets the very search that it would get alone.
 13. With `--tick`, every slice that `tune` prints is a whole number of ticks, and at least one.
 14. Without `--tick`, no slice is rounded, so a report is the same as with a tick of 1us.
+15. Whatever the options, `tune` names every task that the stock policy suspects, once: as a suspect in its report, or else in the textbook warning, or else in the stock one. Only `--switch-cost` changes that policy.
 
 ## Other rules
 - Time is in whole microseconds, and a finer time in a workload or an option is rounded down.

@@ -26,6 +26,12 @@ If some tasks are suspects under the textbook table and not under the winner, bo
 
     Suspected under the textbook table, but not the recommended one: zed, abe
 
+The options change that table, so `tune` also judges the workload under one *stock policy*, which has your switch cost and is never rounded to ticks. It names any suspects there that aren't suspects under the winner, and aren't in the warning above:
+
+    Suspected under the stock policy (--slices 10ms,20ms,40ms,80ms --allowance 2 --boost 1s), but not the recommended one: miner
+
+That run adds nothing to the ranking or to "Tried".
+
 `mlfq tune --help` lists the options. It exits with 1 for a workload that can't be run, 2 for a wrong option or an unreadable file, and 3 if output was lost. A closed pipe, as with `| head`, may end it quietly with 141.
 
 ## Meeting deadlines
@@ -92,12 +98,13 @@ Each line is a task, and `#` begins a comment. Times are written as `250us`, `1.
 - **The search** starts from a textbook table and a grid, and then tries the neighbors of the best so far. The example's 1,000 tries take about 0.1s on four cores, and the second example's 9,000 about 3s.
 
 ## Limits
-- **Signs of cheating aren't proof.** An honest task whose bursts happen to fit a table can be a suspect. A cheater whose margin is over a tenth of the turn, such as `dodge 20us` with 100us slices, shows no signs. `run` judges only the table that it's given, and `tune` the recommended and textbook ones, so bursts that were cut to fit some other table may show none.
+- **Signs of cheating aren't proof.** An honest task whose bursts happen to fit a table can be a suspect. A cheater whose margin is over a tenth of the turn, such as `dodge 20us` with 100us slices, shows no signs. `run` judges only the table that it's given, and `tune` the recommended and textbook ones and the stock policy, so bursts that were cut to fit some other table may show none.
 - **Switching has no weight of its own** in the score. With switches of 100us, the example's best table spends 2% of the time on them.
 - **Only the slices are searched for.** The allowance and the time between boosts are chosen from the lists that you give. An allowance is a whole number of slices, the same at each level.
 - **The search doesn't always succeed.** It may overlook a better table, even one that meets every deadline when none that it tried does. Raise `--tries` to look harder, or lower `--longest` to spend the tries on shorter slices.
 - **The search never tries slices that get shorter on the way down,** though such a table may score better. `run` takes any table.
 - **The time taken grows with turns, tries and pairs,** since each turn is simulated for each table. A run that fits the clock isn't refused for its length, and shows no progress. Tuning `run 1h` takes about 20s, and `run 1y` would take days.
+- **The stock policy's run takes time too.** Every `tune` makes it, and fewer tries or longer slices don't shorten it.
 - **A long task name pads every row** of the tables that it's in.
 - **A workload's lines end with LF or CR LF.** A CR by itself doesn't end a line, or a comment.
 
@@ -140,7 +147,9 @@ These hold for every workload and policy. They don't say that a run ends, or tha
 - Adding a yield to the tallies counts it once, on its own level.
 - A task is a suspect on a level exactly when it has at least 5 dodges there, in turns that took at least half of its time there.
 - Its verdict is "not suspected" exactly when it meets that test neither on a level nor on all levels together. It's `SUSPECT across levels` exactly when it meets it only on all of them together.
-- For its warning, `tune` picks exactly the tasks that are suspects under the textbook table and not under the recommended one, both with the winner's settings. Which table is the textbook one is only tested. So is that the warning is then printed, with those names.
+- For its first warning, `tune` picks exactly the tasks that are suspects under the textbook table and not under the recommended one, both with the winner's settings. Which table is the textbook one is only tested.
+- For its second, it picks exactly the tasks that are suspects under the stock policy, with the given switch cost, and under neither of those tables. So each of the stock policy's suspects is picked for a warning, or is a suspect under the recommendation.
+- It's only tested that the stock policy has the slices, allowance and boost above, and that the warnings are then printed, with each name once.
 
 **Lost output.** If writing a report or the help fails, the exit code is 3. That a lost trace gives 3 is only tested.
 

@@ -63,6 +63,11 @@ fn execute(given: Options) {
     }
   }
 
+  // The winner's switch cost, which the stock policy is judged with too, is the given one.
+  claim every tuner.tune(_, _, _) returned tuning {
+    tuning.ranking[0].policy.settings.switch_cost == given.switch_cost.micros
+  }
+
   // Every table in that report is in whole ticks of --tick.
   claim if given.command is :tune(_, tune) {
     every tuner.tune(_, _, _) returned tuning {

@@ -1338,3 +1338,15 @@ fn warned_of(output: Str, policy: Str) -> List<Text> {
   if not output.contains(label) { return [] }
   after_label(output, label).split_text(", ").map(name => "{name}")
 }
+
+test "tune gives no all-clear if the stock policy's run is too long for the clock" with scenarios {
+  // Slices of 1s need two switches, and the stock policy's need 200.
+  input = "a: run 1s\nb: run 1s"
+  settings = "--boost 30000y --switch-cost 1000y"
+  stderr = "mlfq: the run is too long for the clock, which stops at 2^60us\n"
+  with_tool(() => {
+    expect run_command("run - --slices 1s {settings}", input: input).exit_code == 0
+    expect run_command("tune - --levels 1 --shortest 1s --longest 1s {settings}", input: input)
+      == CommandResult { exit_code: 1, stderr }
+  })
+}

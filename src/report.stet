@@ -39,50 +39,87 @@ pub fn of_tuning(tasks: Workload, tuning: Tuning, top: Count) -> Text {
 
   claim if succeeds { result.ends_with(of_run(tasks, tuning.ranking[0].policy)) }
 
-  // The warning compares the signs that `run` finds under each table.
+  // The warnings compare the signs that `run` finds under each policy.
   claim if succeeds {
     result.contains(
-      warning(
+      warnings(
         hidden_suspects(
           tasks,
           cheating.watch(tasks, tuning.textbook.policy),
+          cheating.watch(tasks, Policy.stock(tuning.ranking[0].policy.settings.switch_cost)),
           cheating.watch(tasks, tuning.ranking[0].policy),
-        )
+        ),
+        Policy.stock(tuning.ranking[0].policy.settings.switch_cost),
       )
     )
   }
 
   best = tuning.ranking[0].policy
+  stock = Policy.stock(best.settings.switch_cost)
   under_best = cheating.watch(tasks, best)
   under_textbook = cheating.watch(tasks, tuning.textbook.policy)
+  under_stock = cheating.watch(tasks, stock)
   [
     headline(tuning.ranking.size, tuning.ranking[0], has_several_pairs(tuning)),
     ranking_table(tuning, top, has_deadlines(tasks))
-      + warning(hidden_suspects(tasks, under_textbook, under_best)),
+      + warnings(hidden_suspects(tasks, under_textbook, under_stock, under_best), stock),
     "To get these figures again, give `mlfq run` this workload and the policy's options.\n",
     with_signs(tasks, best, under_best),
   ].join("\n")
 }
 
-// Names the tasks that are suspects under the textbook table, and not under the best one.
-fn hidden_suspects(tasks: Workload, under_textbook: [Signs], under_best: [Signs]) -> List<Text> {
+// The names of the tasks that the best policy clears, under the first other one that suspects them.
+data HiddenSuspects { textbook: List<Text> = [], stock: List<Text> = [] }
+
+fn hidden_suspects(
+  tasks: Workload,
+  under_textbook: [Signs],
+  under_stock: [Signs],
+  under_best: [Signs],
+) -> HiddenSuspects {
   claim every name: Text {
-    result.has(name) == any id in 0..tasks.size {
+    result.textbook.has(name) == any id in 0..tasks.size {
       tasks[id].name == name and under_textbook[id].is_suspect() and not under_best[id].is_suspect()
     }
   }
 
-  var names = List<Text>()
-  for id, task in tasks {
-    if under_textbook[id].is_suspect() and not under_best[id].is_suspect() { names.push(task.name) }
+  claim every name: Text {
+    result.stock.has(name) == any id in 0..tasks.size {
+      tasks[id].name == name
+        and under_stock[id].is_suspect()
+        and not under_textbook[id].is_suspect()
+        and not under_best[id].is_suspect()
+    }
   }
 
-  names
+  // No suspect of the stock policy gets an all-clear.
+  claim every id, task in tasks {
+    if under_stock[id].is_suspect() {
+      under_best[id].is_suspect() or result.textbook.has(task.name) or result.stock.has(task.name)
+    }
+  }
+
+  var textbook = List<Text>(), stock = List<Text>()
+  for id, task in tasks {
+    if under_best[id].is_suspect() { continue }
+    if under_textbook[id].is_suspect() {
+      textbook.push(task.name)
+    } else if under_stock[id].is_suspect() {
+      stock.push(task.name)
+    }
+  }
+
+  HiddenSuspects { textbook, stock }
 }
 
-fn warning(names: [Text]) -> Text {
+fn warnings(hidden: HiddenSuspects, stock: Policy) -> Text {
+  warning("the textbook table", hidden.textbook)
+    + warning("the stock policy ({queue_options_text(stock)})", hidden.stock)
+}
+
+fn warning(judge: Str, names: [Text]) -> Text {
   if names.is_empty() { return "" }
-  "\nSuspected under the textbook table, but not the recommended one: {names.join(", ")}\n"
+  "\nSuspected under {judge}, but not the recommended one: {names.join(", ")}\n"
 }
 
 fn headline(tries: Size, best: Trial, names_pair: Bool) -> Text {
@@ -126,10 +163,13 @@ fn ranking_table(tuning: Tuning, top: Count, shows_misses: Bool) -> Text {
 
 // Returns the options with which `run` uses exactly this policy.
 fn options_text(policy: Policy) -> Text {
+  "{queue_options_text(policy)} --switch-cost {times.format(policy.settings.switch_cost)}"
+}
+
+fn queue_options_text(policy: Policy) -> Text {
   settings = policy.settings
   "--slices {slices_text(policy.slices)} --allowance {settings.slices_per_allowance} "
-    + "--boost {times.format(settings.boost_period)} "
-    + "--switch-cost {times.format(settings.switch_cost)}"
+    + "--boost {times.format(settings.boost_period)}"
 }
 
 pub fn slices_text(slices: [times.Span]) -> Text {

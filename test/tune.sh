@@ -57,4 +57,7 @@ stock='the stock policy (--slices 10ms,20ms,40ms,80ms --allowance 2 --boost 1s)'
 fit_miner "$desktop" | "$PROGRAM" tune - --tick 4ms > fitted
 grep -qx "Suspected under $stock, but not the recommended one: miner" fitted
 fit_miner "$deadlines" | "$PROGRAM" tune - --allowance 1,2,4 --boost 50ms,100ms,1s > fitted
+test "$(grep '^Suspected' fitted)" \
+  = 'Suspected under the textbook table, but not the recommended one: miner'
+fit_miner "$deadlines" | "$PROGRAM" tune - --allowance 1,2 --boost 50ms > fitted
 grep -qx "Suspected under $stock, but not the recommended one: miner" fitted

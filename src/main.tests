@@ -1350,3 +1350,32 @@ test "tune gives no all-clear if the stock policy's run is too long for the cloc
       == CommandResult { exit_code: 1, stderr }
   })
 }
+
+test "a CR by itself ends a line and its comment" with scenarios {
+  arguments = "run - --slices 1ms --boost 1min"
+  input = "a: run 1ms # first\rb: run 2ms, deadline 5min\r\n# last\rc: run 1ms\r"
+  stdout = """
+    Policy     --slices 1ms --allowance 2 --boost 60s --switch-cost 10us
+    Score      0 missed, 2.0200 (the tasks' mean slowdown, where 1 is ideal)
+    Elapsed    4.04ms
+    Computing  4ms (99.01%)
+    Switching  40us (0.99%) in 4 switches
+    Idle       0us (0.00%)
+
+    Level  Slice  Allowance  Computed    Share
+    0        1ms        2ms       4ms  100.00%
+
+    Task  Computed  Finished  Mean response  Worst response  Slowdown  Switches  Drops
+    a          1ms    1.01ms           10us            10us    1.0100         1      0
+    b          2ms    4.04ms         1.02ms          1.02ms    2.0200         2      0
+    c          1ms    3.03ms         2.03ms          2.03ms    3.0300         1      0
+
+    Task  Deadline  Runs  Missed  Slowest
+    b         300s     1       0   4.04ms
+
+    No signs of cheating: no task yielded late.
+
+    """
+
+  with_tool(() => expect run_command(arguments, input: input) == CommandResult { stdout })
+}

@@ -16,6 +16,33 @@ test "comments, blank lines, CR LF and a byte-order mark are skipped" {
   ]
 }
 
+table LineEnding | characters: Str {
+  lf             | "\n"
+  cr_lf          | "\r\n"
+  cr             | "\r"
+}
+
+data SampleLine { has_task: Bool, has_comment: Bool, ending: LineEnding }
+
+test "however lines end, every task is read and every line is counted" (lines: List<SampleLine>) {
+  var file = "first: run 1us\n", names: List<Text> = ["first"]
+  for at, line in lines {
+    if line.has_task {
+      file += "t{at}: run 1us"
+      names.push("t{at}")
+    }
+
+    if line.has_comment { file += "# ghost: run 1us" }
+
+    // With nothing between them, a CR and an LF would be one ending.
+    if file.ends_with("\r") and line.ending is :lf { file += " " }
+    file += line.ending.characters
+  }
+
+  expect parse(file).map(task => task.name) == names
+  expect parse(file + "oops") fails BadLine { number: lines.size + 2, problem: :no_colon }
+}
+
 test "a cheater says how early it yields" { expect parse("a: run 1s, dodge 20us")[0].dodge == 20 }
 
 test "a deadline can go wherever a start can" {

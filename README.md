@@ -74,7 +74,7 @@ A slice goes to the nearest whole number of ticks, a half goes up, and it's neve
 Tables are rounded before they're scored, so the figures are those of the slices that you copy, and `run` needs no `--tick` to repeat them. The winner may differ from the first example's, rounded by hand: that would be 4ms,4ms,12ms,16ms, which scores 2.2699.
 
 ## Workloads
-Each line is a task, and `#` begins a comment. Times are written as `250us`, `1.5ms` or `2s`.
+Each line is a task, and `#` begins a comment. LF, CR LF or a CR by itself ends a line and its comment. Times are written as `250us`, `1.5ms` or `2s`.
 
     editor: start 1s, run 2ms, wait 60ms, run 1ms, wait 90ms, repeat 100
     miner:  run 3s, dodge 20us
@@ -106,7 +106,6 @@ Each line is a task, and `#` begins a comment. Times are written as `250us`, `1.
 - **The time taken grows with turns, tries and pairs,** since each turn is simulated for each table. A run that fits the clock isn't refused for its length, and shows no progress. Tuning `run 1h` takes about 20s, and `run 1y` would take days.
 - **The stock policy's run takes time too.** Every `tune` makes it, and fewer tries or longer slices don't shorten it.
 - **A long task name pads every row** of the tables that it's in.
-- **A workload's lines end with LF or CR LF.** A CR by itself doesn't end a line, or a comment.
 
 ## What's proved, and what's tested
 ### Proved

@@ -53,14 +53,17 @@ const name_characters = ascii_set_where(c => c.is_letter() or c.is_digit() or c 
 
 pub fn parse(file: [u8]) -> Workload {
   var tasks = List<Task>(), names = Set<Text>(), number = 0
-  for line in (file.strip_prefix(byte_order_mark) else file).split('\n') {
-    number += 1
-    (content, _comment) = line.cut('#')
-    if content.trim().is_empty() { continue }
-    task = parse_task(content) catch problem { fail BadLine { number, problem } }
-    if names.has(task.name) { fail BadLine { number, problem: :repeated_name } }
-    names.add(task.name)
-    tasks.push(task)
+  for up_to_lf in (file.strip_prefix(byte_order_mark) else file).split('\n') {
+    // CR LF is one ending, and any other CR ends a line by itself.
+    for line in (up_to_lf.strip_suffix("\r") else up_to_lf).split('\r') {
+      number += 1
+      (content, _comment) = line.cut('#')
+      if content.trim().is_empty() { continue }
+      task = parse_task(content) catch problem { fail BadLine { number, problem } }
+      if names.has(task.name) { fail BadLine { number, problem: :repeated_name } }
+      names.add(task.name)
+      tasks.push(task)
+    }
   }
 
   if tasks.is_empty() { fail NoTasks {} }

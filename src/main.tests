@@ -1379,3 +1379,14 @@ test "a CR by itself ends a line and its comment" with scenarios {
 
   with_tool(() => expect run_command(arguments, input: input) == CommandResult { stdout })
 }
+
+test "the unit m is refused like any bad time" with scenarios {
+  input = "# desk\r\nhog: run 9ms\raudio: run 1ms, deadline 5m\n"
+  stderr = "mlfq: line 3: expected a time, such as 250us, 1.5ms or 2s\n"
+  with_tool(() => {
+    expect run_command("run - --slices 1ms", input: input) == CommandResult { exit_code: 1, stderr }
+
+    result = run_command("tune - --boost 50ms,100m", input: "a: run 1ms\n")
+    expect result.exit_code == 2 and result.stdout == "" and result.stderr.contains("--boost")
+  })
+}

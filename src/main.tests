@@ -1390,3 +1390,24 @@ test "the unit m is refused like any bad time" with scenarios {
     expect result.exit_code == 2 and result.stdout == "" and result.stderr.contains("--boost")
   })
 }
+
+test "every clause and option that takes a time refuses m, and takes min" with scenarios {
+  (time, is_refused) = each(("5m", true), ("1m30s", true), ("1h.5m", true), ("1min30s", false))
+  with_tool(() => {
+    for clause in ["run", "wait", "start", "dodge", "deadline"] {
+      result = run_command("run - --slices 1s", input: "a: run 1ms, {clause} {time}")
+      expect result.exit_code == if is_refused { 1 } else { 0 }
+    }
+
+    for arguments in [
+      "run pair --slices 1ms,{time}",
+      "run pair --slices 1ms --boost {time}",
+      "run pair --slices 1ms --switch-cost {time}",
+      "tune pair --tries 1 --shortest {time} --longest 1d",
+      "tune pair --tries 1 --longest {time}",
+      "tune pair --tries 1 --tick {time}",
+    ] {
+      expect run_command(arguments).exit_code == if is_refused { 2 } else { 0 }
+    }
+  })
+}

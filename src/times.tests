@@ -13,3 +13,27 @@ test "the longest times read back exactly" {
 test "a time needs a unit, and has to be in range" {
   expect parse(each("", "5", "ms", "-1ms", "1 parsec", "99999999999999999s")) is none
 }
+
+// Each unit, with its length in microseconds.
+const units: List<(Text, Int)> = [
+  ("d", 86_400_000_000),
+  ("h", 3_600_000_000),
+  ("m", 60_000_000),
+  ("s", 1_000_000),
+  ("ms", 1000),
+  ("us", 1),
+]
+
+test "a time is the sum of its parts, unless one of them has the unit m" (counts: [u8?; 6]) {
+  minute = each("m", "min", "minutes")
+  (gap, fraction) = each(("", ""), (" ", ""), ("", ".0"))
+  var parts = List<Text>(), total = 0
+  for at, (unit, micros) in units {
+    count = counts[at] else continue
+    parts.push("{count}{fraction}{gap}{if unit == "m" { minute } else { unit }}")
+    total += micros * count
+  }
+
+  is_refused = parts.is_empty() or (minute == "m" and counts[2] is not none)
+  expect parse(parts.join(gap)) == if is_refused { none } else { some(total) }
+}

@@ -22,6 +22,7 @@
 
 ## Other rules
 - Time is in whole microseconds, and a finer time in a workload or an option is rounded down.
+- The unit `m` is refused in any part of a time, as in `1m30s`. ISO 8601's `PT5M` is still five minutes.
 - An allowance over 2^60 microseconds is a wrong option. `tune` stops for it if any table that it tries has one, under any pair, and that includes a slice that `--tick` rounds up past the limit. It also stops if any of its runs would pass the clock's limit.
 - Values in a list are compared after rounding, so `--boost 1us,1.5us` is one boost. `run` refuses even a list that repeats one value, such as `--allowance 2,2`.
 - If an option is given twice, only the last one is read. It doesn't add to a list.

@@ -74,7 +74,7 @@ A slice goes to the nearest whole number of ticks, a half goes up, and it's neve
 Tables are rounded before they're scored, so the figures are those of the slices that you copy, and `run` needs no `--tick` to repeat them. The winner may differ from the first example's, rounded by hand: that would be 4ms,4ms,12ms,16ms, which scores 2.2699.
 
 ## Workloads
-Each line is a task, and `#` begins a comment. LF, CR LF or a CR by itself ends a line and its comment. Times are written as `250us`, `1.5ms` or `2s`.
+Each line is a task, and `#` begins a comment. LF, CR LF or a CR by itself ends a line and its comment. Times are written as `250us`, `1.5ms`, `2s` or `5min`. The unit `m` is refused, here and in options, since it may be a slip for `ms`.
 
     editor: start 1s, run 2ms, wait 60ms, run 1ms, wait 90ms, repeat 100
     miner:  run 3s, dodge 20us

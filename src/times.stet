@@ -16,8 +16,14 @@ pub data TooLong {}
 
 pub fn add(time: Time, more: Time) -> Time { Time.of(time + more) else fail TooLong {} }
 
-// Reads a time such as 250us, 1.5ms or 2s.
-pub fn parse(text: Str) -> Time? { Time.of((try time.parse_duration(text)).micros()) }
+const non_letters = ascii_set_where(c => not c.is_letter())
+
+// Reads a time such as 250us, 1.5ms or 2s. The unit m is refused, since it's likelier to be a slip
+// for ms than to mean minutes.
+pub fn parse(text: Str) -> Time? {
+  if text.split_in(non_letters).has("m") { return none }
+  Time.of((try time.parse_duration(text)).micros())
+}
 
 // Writes a time exactly, in a form that `parse` and the command line read back. Unlike
 // `time.format_duration`, which writes µs, it keeps to what can be typed on any keyboard. It also

@@ -99,10 +99,13 @@ Each line is a task, and `#` begins a comment. LF, CR LF or a CR by itself ends 
 
 ## Limits
 - **Signs of cheating aren't proof.** An honest task whose bursts happen to fit a table can be a suspect. A cheater whose margin is over a tenth of the turn, such as `dodge 20us` with 100us slices, shows no signs. `run` judges only the table that it's given, and `tune` the recommended and textbook ones and the stock policy, so bursts that were cut to fit some other table may show none.
+- **A boost that's shorter than the top slice can hide a cheater from `run`,** since it may cut every turn short before the task would dodge.
 - **Switching has no weight of its own** in the score. With switches of 100us, the example's best table spends 2% of the time on them.
 - **Only the slices are searched for.** The allowance and the time between boosts are chosen from the lists that you give. An allowance is a whole number of slices, the same at each level.
 - **The search doesn't always succeed.** It may overlook a better table, even one that meets every deadline when none that it tried does. Raise `--tries` to look harder, or lower `--longest` to spend the tries on shorter slices.
 - **The search never tries slices that get shorter on the way down,** though such a table may score better. `run` takes any table.
+- **Some whole numbers of ticks are never tried,** such as 13ms with `--tick 1ms`. Tuning without `--tick` and rounding the winner by hand may score better. `run` checks any table.
+- **A tick is rounded down to a microsecond,** so `--tick 3.333333ms` gives slices that are just short of whole ticks. For 300Hz use `--tick 10ms`, which is exactly three.
 - **The time taken grows with turns, tries and pairs,** since each turn is simulated for each table. A run that fits the clock isn't refused for its length, and shows no progress. Tuning `run 1h` takes about 20s, and `run 1y` would take days.
 - **The stock policy's run takes time too.** Every `tune` makes it, and fewer tries or longer slices don't shorten it.
 - **A long task name pads every row** of the tables that it's in.

@@ -18,6 +18,8 @@ pub data Policy { slices: Slices, settings: Settings }
 // An ordinary kernel's policy, which a cheater is likely to be cut to fit. Unlike the tuner's
 // textbook table, it doesn't depend on the search.
 pub fn Policy.stock(switch_cost: Time) -> Policy {
+  claim result.settings.switch_cost == switch_cost
+
   Policy {
     slices: [10_000, 20_000, 40_000, 80_000],
     settings: Settings { slices_per_allowance: 2, boost_period: 1_000_000, switch_cost },

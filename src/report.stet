@@ -77,6 +77,10 @@ fn hidden_suspects(
   under_stock: [Signs],
   under_best: [Signs],
 ) -> HiddenSuspects {
+  require under_textbook.size == tasks.size,
+    under_stock.size == tasks.size,
+    under_best.size == tasks.size
+
   claim every name: Text {
     result.textbook.has(name) == any id in 0..tasks.size {
       tasks[id].name == name and under_textbook[id].is_suspect() and not under_best[id].is_suspect()

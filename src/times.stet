@@ -16,13 +16,25 @@ pub data TooLong {}
 
 pub fn add(time: Time, more: Time) -> Time { Time.of(time + more) else fail TooLong {} }
 
-const non_letters = ascii_set_where(c => not c.is_letter())
-
 // Reads a time such as 250us, 1.5ms or 2s. The unit m is refused, since it's likelier to be a slip
 // for ms than to mean minutes.
 pub fn parse(text: Str) -> Time? {
-  if text.split_in(non_letters).has("m") { return none }
+  if has_unit_m(text) { return none }
   Time.of((try time.parse_duration(text)).micros())
+}
+
+const letters = ascii_set_where(c => c.is_letter())
+
+// This doesn't split the text into a list, since a workload can have millions of times.
+fn has_unit_m(text: [u8]) -> Bool {
+  var start = 0
+  while start < text.size {
+    end = text.skip(start, letters)
+    if text[start..end] == "m" { return true }
+    start = end + 1
+  }
+
+  false
 }
 
 // Writes a time exactly, in a form that `parse` and the command line read back. Unlike

@@ -303,7 +303,7 @@ fn score_text(score: Score, missed: Int, shows_misses: Bool) -> Text {
   slowdown = slowdown_text(score.slowdown)
   if not shows_misses { return slowdown }
   if missed == 0 { return "0 missed, {slowdown}" }
-  "{missed} missed by {times.format(score.lateness)}, {slowdown}"
+  "{missed} missed by {times.format_total(score.lateness)}, {slowdown}"
 }
 
 fn slowdown_text(slowdown: Slowdown) -> Text {

@@ -38,20 +38,26 @@ fn has_unit_m(text: [u8]) -> Bool {
 }
 
 // Writes a time exactly, in a form that `parse` and the command line read back. Unlike
-// `time.format_duration`, which writes µs, it keeps to what can be typed on any keyboard. It also
-// writes a total that's above `max_time`.
-pub fn format(micros: i128) -> Text {
-  require micros >= 0
-
+// `time.format_duration`, which writes µs, it keeps to what can be typed on any keyboard.
+pub fn format(micros: Time) -> Text {
   if micros < 1000 { return "{micros}us" }
-  if micros < 1_000_000 { return "{with_fraction(micros, 3)}ms" }
-  "{with_fraction(micros, 6)}s"
+  if micros < 1_000_000 { return "{micros / 1000}{decimals(micros % 1000, 3)}ms" }
+  "{micros / 1_000_000}{decimals(micros % 1_000_000, 6)}s"
 }
 
-// Moves the decimal point to the left, and leaves out any zeros at the end of the fraction.
-fn with_fraction(number: i128, places: Int) -> Text {
-  unit = 10.pow(places)
-  var fraction = Int(number % unit).zero_pad(places)
-  while fraction.ends_with("0") { _ = fraction.pop() }
-  if fraction.is_empty() { "{number / unit}" } else { "{number / unit}.{fraction}" }
+// Writes a total in the same form, even if it's above `max_time`. An i128 is slower to write, so a
+// report's many other times don't go through one.
+pub fn format_total(micros: i128) -> Text {
+  require micros >= 0
+
+  if micros < 1_000_000 { return format(Int(micros)) }
+  "{micros / 1_000_000}{decimals(Int(micros % 1_000_000), 6)}s"
+}
+
+// Writes a decimal point and a fraction, without any zeros at its end. For 0, that's nothing.
+fn decimals(fraction: Int, places: Int) -> Text {
+  if fraction == 0 { return "" }
+  var digits = fraction.zero_pad(places)
+  while digits.ends_with("0") { _ = digits.pop() }
+  ".{digits}"
 }

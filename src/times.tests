@@ -10,6 +10,16 @@ test "the longest times read back exactly" {
   expect parse(format(micros)) == micros
 }
 
+test "a total that fits the clock is written as any time is" (micros: Time) {
+  total = each(micros, micros % 1000, micros % 1_000_000, 999_999, 1_000_000)
+  expect format_total(total) == format(total)
+}
+
+test "a total past 64 bits is written exactly" {
+  expect format_total(i128(max_time) * 1000) == "1152921504606846.976s"
+  expect format_total(i128(max_time) * 1_000_000 + 1) == "1152921504606846976.000001s"
+}
+
 test "a time needs a unit, and has to be in range" {
   expect parse(each("", "5", "ms", "-1ms", "1 parsec", "99999999999999999s")) is none
 }

@@ -142,7 +142,7 @@ These hold for every workload and policy. They don't say that a run ends, or tha
 - A stop in the middle of a run, such as a dodge, counts for nothing and doesn't restart its clock.
 - A complete run counts once, and is missed exactly when it took longer than the deadline. It adds just the time by which it was over to the task's lateness. The next run's clock starts when the wait is over.
 - A task has misses exactly when its slowest run is over its deadline, and exactly when it has any lateness. Its lateness is at least the time by which that run was over.
-- The score's lateness and the count beside it are the exact sums of the stopwatches'.
+- The score's lateness and the count beside it are the exact sums of the stopwatches'. Each is zero exactly when no stopwatch's slowest run is over its deadline.
 
 **Cheating.** A task is judged by its tallies: its yields, dodges and time on each level. It's only tested that the tallies match what the task did, and that every suspect gets a row in the report.
 - A yield is late exactly when some of its turn is left, but no more than a tenth. It's a dodge exactly when it's late, and the task then waits for less time than it ran.

@@ -113,6 +113,9 @@ pub fn Figures.score(self) -> Score {
   claim is_nearest(result.slowdown, @tasks.sum(task => task.slowdown()), @tasks.size)
   claim result.lateness == @stopwatches.values().sum(stopwatch => i128(stopwatch.lateness))
 
+  // Lateness is never canceled out, so a punctual table beats any that lets a run be late.
+  claim result.lateness >= 0 and (result.lateness == 0) == @meets_every_deadline()
+
   Score {
     lateness: @stopwatches.values().sum(stopwatch => i128(stopwatch.lateness)),
     slowdown: rounded_ratio(@tasks.sum(task => task.slowdown()), @tasks.size),
@@ -122,7 +125,14 @@ pub fn Figures.score(self) -> Score {
 pub fn Figures.missed(self) -> Int {
   claim result == @stopwatches.values().sum(stopwatch => stopwatch.missed)
 
+  // A count of none is never a false all-clear.
+  claim (result == 0) == @meets_every_deadline()
+
   @stopwatches.values().sum(stopwatch => stopwatch.missed)
+}
+
+spec fn Figures.meets_every_deadline(self) -> Bool {
+  every stopwatch in @stopwatches.values() { stopwatch.slowest <= stopwatch.deadline }
 }
 
 pub fn Figures.switches(self) -> Int { @tasks.sum(task => task.switches) }

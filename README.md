@@ -54,7 +54,7 @@ Here's part of what that prints:
 
 If the recommendation misses any run, `tune` still exits with 0, and its second line is `No table that was tried meets every deadline.`
 
-The lists work without deadlines too. Each pair of an allowance and a boost gets the search that it would get alone, with `--tries` tables of its own, and a repeated value counts once. The textbook table that's marked is the winning pair's. `run` takes no lists.
+The lists work without deadlines too. Each pair of an allowance and a boost gets the search that it would get alone, with `--tries` tables of its own, and a repeated value counts once. Each pair tries the textbook table first, and the winning pair's is always listed. `run` takes no lists.
 
 ## Whole timer ticks
 A kernel counts a slice in timer ticks. Give `tune` the length of a tick, and every slice that it prints is a whole number of them:
@@ -108,6 +108,7 @@ Each line is a task, and `#` begins a comment. LF, CR LF or a CR by itself ends 
 - **A tick is rounded down to a microsecond,** so `--tick 3.333333ms` gives slices that are just short of whole ticks. For 300Hz use `--tick 10ms`, which is exactly three.
 - **The time taken grows with turns, tries and pairs,** since each turn is simulated for each table. A run that fits the clock isn't refused for its length, and shows no progress. Tuning `run 1h` takes about 20s, and `run 1y` would take days.
 - **The stock policy's run takes time too.** Every `tune` makes it, and fewer tries or longer slices don't shorten it.
+- **`tune` exits with 1 if any of its runs would pass the clock's limit** of 2^60 microseconds. That holds even if only the stock policy's run would, as it may with `--switch-cost 1000y`, since `tune` couldn't then name that policy's suspects.
 - **A long task name pads every row** of the tables that it's in.
 
 ## What's proved, and what's tested

@@ -188,6 +188,7 @@ test "a wrong option exits with 2, and is named" with scenarios {
     ("run pair --slices 1ms --boost 100ms,1s", "--boost"),
     ("run pair --slices 1ms --boost 1s,1000ms", "--boost"),
     ("run pair --slices 1ms --allowance 1,2", "--allowance"),
+    ("run pair --slices 1ms --allowance 2,2", "--allowance"),
     ("--allowance 2,2 run pair --slices 1ms", "--allowance"),
     ("tune pair --allowance=", "--allowance"),
     ("tune pair --allowance 1,", "--allowance"),
@@ -1410,4 +1411,197 @@ test "every clause and option that takes a time refuses m, and takes min" with s
       expect run_command(arguments).exit_code == if is_refused { 2 } else { 0 }
     }
   })
+}
+
+test "a trace shows a task that's preempted, and a boost that lifts it" with scenarios {
+  arguments = "run - --slices 1ms,4ms --allowance 1 --boost 4ms --switch-cost 100us --trace"
+  input = """
+    hog: run 5ms
+    key: start 2.5ms, run 500us
+    """
+
+  stdout = """
+             0us  hog is ready on level 0
+             0us  switch to hog
+           100us  hog runs for 1ms on level 0
+           1.1ms  hog drops to level 1
+           1.1ms  hog runs for 1.4ms on level 1
+           2.5ms  key is ready on level 0
+           2.5ms  switch to key
+           2.6ms  key runs for 500us on level 0
+           3.1ms  key finishes
+           3.1ms  switch to hog
+           3.2ms  hog runs for 800us on level 1
+             4ms  boost
+             4ms  hog runs for 1ms on level 0
+             5ms  hog drops to level 1
+             5ms  hog runs for 800us on level 1
+           5.8ms  hog finishes
+
+    Policy     --slices 1ms,4ms --allowance 1 --boost 4ms --switch-cost 100us
+    Score      1.1800 (the tasks' mean slowdown, where 1 is ideal)
+    Elapsed    5.8ms
+    Computing  5.5ms (94.83%)
+    Switching  300us (5.17%) in 3 switches
+    Idle       0us (0.00%)
+
+    Level  Slice  Allowance  Computed   Share
+    0        1ms        1ms     2.5ms  45.45%
+    1        4ms        4ms       3ms  54.55%
+
+    Task  Computed  Finished  Mean response  Worst response  Slowdown  Switches  Drops
+    hog        5ms     5.8ms          100us           100us    1.1600         2      2
+    key      500us     3.1ms          100us           100us    1.2000         1      0
+
+    No signs of cheating: no task yielded late.
+
+    """
+
+  with_tool(() => expect run_command(arguments, input: input) == CommandResult { stdout })
+}
+
+test "a workload's times are rounded down to a microsecond, and PT5M is five minutes"
+    with scenarios {
+  arguments = "run desk.txt --slices 10.9us --switch-cost 1500ns"
+  file = "\u{feff}a: run 20.7us, wait 5.5us, repeat 2, deadline PT5M\nb: run 0.0319ms\n"
+  stdout = """
+    Policy     --slices 10us --allowance 2 --boost 1s --switch-cost 1us
+    Score      0 missed, 2.1742 (the tasks' mean slowdown, where 1 is ideal)
+    Elapsed    79us
+    Computing  71us (89.87%)
+    Switching  8us (10.13%) in 8 switches
+    Idle       0us (0.00%)
+
+    Level  Slice  Allowance  Computed    Share
+    0       10us       20us      71us  100.00%
+
+    Task  Computed  Finished  Mean response  Worst response  Slowdown  Switches  Drops
+    a         40us      77us            4us             7us    1.8000         4      0
+    b         31us      79us           12us            12us    2.5484         4      0
+
+    Task  Deadline  Runs  Missed  Slowest
+    a         300s     2       0     39us
+
+    No signs of cheating: no task yielded late.
+
+    """
+
+  with_tool(() => {
+    scenarios.write_file("desk.txt", file)
+    expect run_command(arguments) == CommandResult { stdout }
+  })
+}
+
+test "boosts and wake-ups can come during a switch" with scenarios {
+  arguments = "run - --slices 2us,5us --allowance 1 --boost 3us --switch-cost 5us"
+  input = """
+    a: run 4us
+    b: run 3us, wait 2us, repeat 2
+    c: start 6us, run 2us
+    """
+
+  stdout = """
+    Policy     --slices 2us,5us --allowance 1 --boost 3us --switch-cost 5us
+    Score      13.8333 (the tasks' mean slowdown, where 1 is ideal)
+    Elapsed    62us
+    Computing  12us (19.35%)
+    Switching  50us (80.65%) in 10 switches
+    Idle       0us (0.00%)
+
+    Level  Slice  Allowance  Computed    Share
+    0        2us        2us      12us  100.00%
+    1        5us        5us       0us    0.00%
+
+    Task  Computed  Finished  Mean response  Worst response  Slowdown  Switches  Drops
+    a          4us      54us            5us             5us   13.5000         4      0
+    b          6us      62us           10us            11us   10.0000         4      1
+    c          2us      42us           17us            17us   18.0000         2      0
+
+    No signs of cheating: no task yielded late.
+
+    """
+
+  with_tool(() => expect run_command(arguments, input: input) == CommandResult { stdout })
+}
+
+test "an option that's given twice is read once, and a list's values are compared after rounding"
+    with scenarios {
+  arguments = "tune - --tries 1 --shortest 12ms --longest 30ms --allowance 1,4 --allowance 3 --boost 2s,2.0000005s"
+  input = """
+    hog: run 150ms
+    editor: run 2ms, wait 10ms, repeat 4
+    """
+
+  stdout = """
+    Tried 1 table, and recommend 12ms,25ms,30ms,30ms.
+
+    Rank   Score  Slices
+       1  2.0314  12ms,25ms,30ms,30ms (the textbook table)
+
+    To get these figures again, give `mlfq run` this workload and the policy's options.
+
+    Policy     --slices 12ms,25ms,30ms,30ms --allowance 3 --boost 2s --switch-cost 10us
+    Score      2.0314 (the tasks' mean slowdown, where 1 is ideal)
+    Elapsed    158.09ms
+    Computing  158ms (99.94%)
+    Switching  90us (0.06%) in 9 switches
+    Idle       0us (0.00%)
+
+    Level  Slice  Allowance  Computed   Share
+    0       12ms       36ms      44ms  27.85%
+    1       25ms       75ms      75ms  47.47%
+    2       30ms       90ms      39ms  24.68%
+    3       30ms       90ms       0us   0.00%
+
+    Task    Computed  Finished  Mean response  Worst response  Slowdown  Switches  Drops
+    hog        150ms  158.09ms           10us            10us    1.0539         5      2
+    editor       8ms   54.07ms        4.018ms         12.02ms    3.0088         4      0
+
+    No signs of cheating: no task yielded late.
+
+    """
+
+  with_tool(() => expect run_command(arguments, input: input) == CommandResult { stdout })
+}
+
+test "a score is exact when its lateness is past the clock's limit" with scenarios {
+  arguments = "run - --slices 1ms --allowance 2 --boost 1s --switch-cost 200000000000s"
+  input = """
+    a: run 1us, deadline 1us
+    b: run 1us, deadline 1us
+    c: run 1us, deadline 1us
+    d: run 1us, deadline 1us
+    e: run 1us, deadline 1us
+    """
+
+  stdout = """
+    Policy     --slices 1ms --allowance 2 --boost 1s --switch-cost 200000000000s
+    Score      5 missed by 3000000000000.00001s, 600000000000000003.0000 (the tasks' mean slowdown, where 1 is ideal)
+    Elapsed    1000000000000.000005s
+    Computing  5us (0.00%)
+    Switching  1000000000000s (100.00%) in 5 switches
+    Idle       0us (0.00%)
+
+    Level  Slice  Allowance  Computed    Share
+    0        1ms        2ms       5us  100.00%
+
+    Task  Computed               Finished          Mean response         Worst response                  Slowdown  Switches  Drops
+    a          1us   200000000000.000001s          200000000000s          200000000000s   200000000000000001.0000         1      0
+    b          1us   400000000000.000002s   400000000000.000001s   400000000000.000001s   400000000000000002.0000         1      0
+    c          1us   600000000000.000003s   600000000000.000002s   600000000000.000002s   600000000000000003.0000         1      0
+    d          1us   800000000000.000004s   800000000000.000003s   800000000000.000003s   800000000000000004.0000         1      0
+    e          1us  1000000000000.000005s  1000000000000.000004s  1000000000000.000004s  1000000000000000005.0000         1      0
+
+    Task  Deadline  Runs  Missed                Slowest
+    a          1us     1       1   200000000000.000001s
+    b          1us     1       1   400000000000.000002s
+    c          1us     1       1   600000000000.000003s
+    d          1us     1       1   800000000000.000004s
+    e          1us     1       1  1000000000000.000005s
+
+    No signs of cheating: no task yielded late.
+
+    """
+
+  with_tool(() => expect run_command(arguments, input: input) == CommandResult { stdout })
 }

@@ -1,7 +1,6 @@
 // The command line. The comments on these types' fields and cases are its help.
 import cli
 import ./policy { Choices, Settings, Slices }
-import ./report
 import ./times { Span, Time }
 import ./tuner { LevelCount, Search }
 
@@ -114,7 +113,7 @@ pub Cost is FromText {
 pub data SliceList { slices: Slices }
 
 pub SliceList is Shown {
-  fn text(self) -> Text { report.slices_text(@slices) }
+  fn text(self) -> Text { times.format_list(@slices) }
 }
 
 pub SliceList is FromText {
@@ -148,7 +147,7 @@ pub AllowanceList is FromText {
 }
 
 pub BoostList is Shown {
-  fn text(self) -> Text { @periods.map(period => times.format(period)).join(",") }
+  fn text(self) -> Text { times.format_list(@periods) }
 }
 
 pub BoostList is FromText {

@@ -127,7 +127,7 @@ fn warning(judge: Str, names: [Text]) -> Text {
 }
 
 fn headline(tries: Size, best: Trial, names_pair: Bool) -> Text {
-  var choice = slices_text(best.policy.slices)
+  var choice = times.format_list(best.policy.slices)
   if names_pair {
     settings = best.policy.settings
     choice += " with allowance {settings.slices_per_allowance}"
@@ -159,7 +159,7 @@ fn ranking_table(tuning: Tuning, top: Count, shows_misses: Bool) -> Text {
     }
 
     note = if trial == tuning.textbook { " (the textbook table)" } else { "" }
-    rows.push(row + [slices_text(slices) + note])
+    rows.push(row + [times.format_list(slices) + note])
   }
 
   unicode.format_table(rows, List.filled(headings.size, unicode.Align.right))
@@ -172,12 +172,8 @@ fn options_text(policy: Policy) -> Text {
 
 fn queue_options_text(policy: Policy) -> Text {
   settings = policy.settings
-  "--slices {slices_text(policy.slices)} --allowance {settings.slices_per_allowance} "
+  "--slices {times.format_list(policy.slices)} --allowance {settings.slices_per_allowance} "
     + "--boost {times.format(settings.boost_period)}"
-}
-
-pub fn slices_text(slices: [times.Span]) -> Text {
-  slices.map(slice => times.format(slice)).join(",")
 }
 
 fn summary(tasks: Workload, policy: Policy, found: Figures) -> Text {

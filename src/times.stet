@@ -45,8 +45,11 @@ pub fn format(micros: Time) -> Text {
   "{micros / 1_000_000}{decimals(micros % 1_000_000, 6)}s"
 }
 
-// Writes a total in the same form, even if it's above `max_time`. An i128 is slower to write, so a
-// report's many other times don't go through one.
+// Writes a list as an option takes it, such as 2ms,8ms,32ms.
+pub fn format_list(lengths: [Span]) -> Text { lengths.map(length => format(length)).join(",") }
+
+// Writes a total in the same form as `format`, even if it's above `max_time`. An i128 is slower to
+// write, so a report's many other times don't go through one.
 pub fn format_total(micros: i128) -> Text {
   require micros >= 0
 

@@ -3,6 +3,8 @@ test "a time is written in the largest unit that it fills" {
     == ["0us", "999us", "1ms", "1.05ms", "999.999ms", "1s", "90.000001s"]
 }
 
+expect format_list([250, 1500, 2_000_000]) == "250us,1.5ms,2s"
+
 test "every time reads back exactly" (micros: Time) { expect parse(format(micros)) == micros }
 
 test "the longest times read back exactly" {

@@ -1,8 +1,9 @@
 // These tests run the real main on a simulated machine.
 import server/scenarios { CommandResult, run_command }
+import ./counts { Count }
 import ./samples { SmallDeadlines, SmallPolicy, SmallWorkload }
 import ./times { Span }
-import ./workload { Count, Task }
+import ./workload { Task }
 
 // figures.tests works this one out by hand.
 const pair = "a: run 17us\nb: start 3us, run 2us, wait 3us, repeat 2\n"

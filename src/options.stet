@@ -1,10 +1,9 @@
 // The command line. The comments on these types' fields and cases are its help.
 import cli
+import ./counts { Count }
 import ./policy { Choices, Settings, Slices }
 import ./times { Span, Time }
 import ./tuner { LevelCount, Search }
-
-type AtLeastOne = Int where it >= 1
 
 // Runs a workload under multilevel feedback queues, and tunes their slices, allowance and boost.
 // Each line of the workload is a task, such as "audio: start 1s, run 2ms, wait 8ms, repeat 100,
@@ -38,8 +37,8 @@ pub data Tune {
   shortest: Length = Length { micros: 100 },     // the shortest slice to try
   longest: Length = Length { micros: 200_000 },  // the longest slice to try
   tick: Length = Length { micros: 1 },           // round each slice to whole timer ticks this long
-  tries: AtLeastOne = 1000,                      // tables to try per allowance and boost
-  top: AtLeastOne = 5,                           // how many of the best tables to list
+  tries: Count = 1000,                           // tables to try per allowance and boost
+  top: Count = 5,                                // how many of the best tables to list
 } where shortest.micros <= longest.micros, "--shortest is above --longest"
 
 pub Options is cli.Cli {
@@ -129,7 +128,7 @@ fn read_lengths(text: Str) -> List<Span>? {
 }
 
 // These keep their repeated values, so that `run` can refuse any list.
-pub data AllowanceList { counts: List<AtLeastOne> } where counts.size > 0
+pub data AllowanceList { counts: List<Count> } where counts.size > 0
 pub data BoostList { periods: List<Span> } where periods.size > 0
 
 pub AllowanceList is Shown {
@@ -140,9 +139,9 @@ pub AllowanceList is FromText {
   misfit = "has to be a whole number of at least 1, or for tune a list such as 1,2,4"
 
   fn read(text: Str) -> AllowanceList? {
-    var counts = List<AtLeastOne>()
-    for word in text.split(',') { counts.push(try AtLeastOne.of(try word.to_int())) }
-    AllowanceList { counts }
+    var allowances = List<Count>()
+    for word in text.split(',') { allowances.push(try counts.parse(word)) }
+    AllowanceList { counts: allowances }
   }
 }
 

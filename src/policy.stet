@@ -1,8 +1,8 @@
 // The choices that a kernel's designer makes: a table of slices, and the settings around it.
 import ./accounts { Limits }
+import ./counts { Count }
 import ./queues { max_levels }
 import ./times { Span, Time }
-import ./workload { Count }
 
 // The slice of each level, from the top down.
 pub type Slices = List<Span> where 1 <= it.size <= max_levels

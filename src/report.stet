@@ -1,11 +1,12 @@
 // Lays out a run's figures for a person to read.
 import unicode
 import ./cheating { Signs }
+import ./counts { Count }
 import ./figures { Figures, Score, Slowdown, no_slowdown, rounded_ratio }
 import ./policy { Policy }
 import ./times
 import ./tuner { Trial, Tuning }
-import ./workload { Count, Workload }
+import ./workload { Workload }
 
 // Runs the workload, and describes what happened.
 pub fn of_run(tasks: Workload, policy: Policy) -> Text {

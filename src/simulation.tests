@@ -1,4 +1,5 @@
 import random
+import ./counts { Count }
 import ./model
 import ./policy { AllowanceTooLong }
 import ./samples { SmallDeadlines, SmallPolicy, SmallWorkload }
@@ -186,7 +187,7 @@ test "a run begins exactly when each task could finish in time by itself" (
   first: Burst,
   second: Burst,
   start: Time,
-  repeat: workload.Count,
+  repeat: Count,
 ) {
   // The last wait never happens.
   needed = i128(repeat) * (first.run + first.wait + second.run + second.wait) - second.wait

@@ -8,13 +8,14 @@
 // The ladder is rounded to ticks before the search begins. So a table is scored just as it's
 // printed, and tables that would round to the same slices are one table.
 import parallel
+import ./counts { Count }
 import ./figures { Score }
 import ./ladder { rungs_per_doubling }
 import ./policy { AllowanceTooLong, Choices, Policy, Settings, Slices }
 import ./queues { max_levels }
 import ./simulation
 import ./times { Span }
-import ./workload { Count, Workload }
+import ./workload { Workload }
 
 pub type LevelCount = Int where 1 <= it <= max_levels
 

@@ -1,9 +1,8 @@
 // Tasks, and the file that describes them. Each line of it is one task:
 //
 //     editor: start 1s, run 2ms, wait 60ms, run 1ms, wait 90ms, repeat 100
+import ./counts { Count }
 import ./times { Span, Time, TooLong }
-
-pub type Count = Int where it >= 1
 
 // A task computes for `run`, gives up the processor, and is ready again after `wait`.
 pub data Burst { run: Span, wait: Time = 0 }
@@ -107,7 +106,4 @@ fn parse_time(text: Str) -> Time { times.parse(text) else fail Problem.bad_time 
 
 fn parse_span(text: Str) -> Span { Span.of(parse_time(text)) else fail Problem.zero_time }
 
-fn parse_count(text: Str) -> Count {
-  number = text.to_int() else fail Problem.bad_count
-  Count.of(number) else fail Problem.bad_count
-}
+fn parse_count(text: Str) -> Count { counts.parse(text) else fail Problem.bad_count }

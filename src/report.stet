@@ -6,6 +6,7 @@ import ./figures { Figures, Score, Slowdown, no_slowdown, rounded_ratio }
 import ./policy { Policy }
 import ./times
 import ./tuner { Trial, Tuning }
+import ./warnings { Warnings }
 import ./workload { Workload }
 
 // Runs the workload, and describes what happened.
@@ -40,86 +41,27 @@ pub fn of_tuning(tasks: Workload, tuning: Tuning, top: Count) -> Text {
 
   claim if succeeds { result.ends_with(of_run(tasks, tuning.ranking[0].policy)) }
 
-  // The warnings compare the signs that `run` finds under each policy.
+  // The warnings are found with the signs that `run` finds under it.
   claim if succeeds {
     result.contains(
-      warnings(
-        hidden_suspects(
-          tasks,
-          cheating.watch(tasks, tuning.textbook.policy),
-          cheating.watch(tasks, Policy.stock(tuning.ranking[0].policy.settings.switch_cost)),
-          cheating.watch(tasks, tuning.ranking[0].policy),
-        ),
-        Policy.stock(tuning.ranking[0].policy.settings.switch_cost),
-      )
+      warnings_text(warnings.find(tasks, tuning, cheating.watch(tasks, tuning.ranking[0].policy)))
     )
   }
 
-  best = tuning.ranking[0].policy
-  stock = Policy.stock(best.settings.switch_cost)
-  under_best = cheating.watch(tasks, best)
-  under_textbook = cheating.watch(tasks, tuning.textbook.policy)
-  under_stock = cheating.watch(tasks, stock)
+  best = tuning.best().policy
+  signs = cheating.watch(tasks, best)
   [
     headline(tuning.ranking.size, tuning.ranking[0], has_several_pairs(tuning)),
     ranking_table(tuning, top, has_deadlines(tasks))
-      + warnings(hidden_suspects(tasks, under_textbook, under_stock, under_best), stock),
+      + warnings_text(warnings.find(tasks, tuning, signs)),
     "To get these figures again, give `mlfq run` this workload and the policy's options.\n",
-    with_signs(tasks, best, under_best),
+    with_signs(tasks, best, signs),
   ].join("\n")
 }
 
-// The names of the tasks that the best policy clears, under the first other one that suspects them.
-data HiddenSuspects { textbook: List<Text> = [], stock: List<Text> = [] }
-
-fn hidden_suspects(
-  tasks: Workload,
-  under_textbook: [Signs],
-  under_stock: [Signs],
-  under_best: [Signs],
-) -> HiddenSuspects {
-  require under_textbook.size == tasks.size,
-    under_stock.size == tasks.size,
-    under_best.size == tasks.size
-
-  claim every name: Text {
-    result.textbook.has(name) == any id in 0..tasks.size {
-      tasks[id].name == name and under_textbook[id].is_suspect() and not under_best[id].is_suspect()
-    }
-  }
-
-  claim every name: Text {
-    result.stock.has(name) == any id in 0..tasks.size {
-      tasks[id].name == name
-        and under_stock[id].is_suspect()
-        and not under_textbook[id].is_suspect()
-        and not under_best[id].is_suspect()
-    }
-  }
-
-  // No suspect of the stock policy gets an all-clear.
-  claim every id, task in tasks {
-    if under_stock[id].is_suspect() {
-      under_best[id].is_suspect() or result.textbook.has(task.name) or result.stock.has(task.name)
-    }
-  }
-
-  var textbook = List<Text>(), stock = List<Text>()
-  for id, task in tasks {
-    if under_best[id].is_suspect() { continue }
-    if under_textbook[id].is_suspect() {
-      textbook.push(task.name)
-    } else if under_stock[id].is_suspect() {
-      stock.push(task.name)
-    }
-  }
-
-  HiddenSuspects { textbook, stock }
-}
-
-fn warnings(hidden: HiddenSuspects, stock: Policy) -> Text {
-  warning("the textbook table", hidden.textbook)
-    + warning("the stock policy ({queue_options_text(stock)})", hidden.stock)
+fn warnings_text(found: Warnings) -> Text {
+  warning("the textbook table", found.hidden.textbook)
+    + warning("the stock policy ({queue_options_text(found.stock_policy)})", found.hidden.stock)
 }
 
 fn warning(judge: Str, names: [Text]) -> Text {

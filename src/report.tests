@@ -1,4 +1,3 @@
-import ./cheating { Tally }
 import ./model
 import ./policy { Settings }
 import ./samples { SmallPolicy, SmallWorkload }
@@ -75,22 +74,6 @@ test "every printed verdict agrees with the plain version's" (
   for id, task in tasks {
     expect printed_verdict(report, task.name) == plain_verdict(plain_turns(events, id))
   }
-}
-
-test "either kind of suspect counts, under any of the policies" {
-  few = Tally { yields: 3, late: 3, dodges: 3, time: 30, dodged_time: 27 }
-  many = Tally { yields: 6, late: 6, dodges: 6, time: 60, dodged_time: 54 }
-  cleared = Signs { by_level: [few] }
-  suspects = [Signs { by_level: [many] }, Signs { by_level: [few, few] }]
-  suspect = suspects[each(0, 1)]
-  tasks = workload.parse("a: run 1ms")
-  either = [cleared, suspects[0], suspects[1]][each(0, 1, 2)]
-  expect hidden_suspects(tasks, [suspect], [either], [cleared])
-    == HiddenSuspects { textbook: ["a"] }
-  expect hidden_suspects(tasks, [cleared], [suspect], [cleared]) == HiddenSuspects { stock: ["a"] }
-  expect hidden_suspects(tasks, [suspect], [either], [suspects[each(0, 1)]]) == HiddenSuspects {}
-  expect hidden_suspects(tasks, [cleared], [either], [suspect]) == HiddenSuspects {}
-  expect hidden_suspects(tasks, [cleared], [cleared], [cleared]) == HiddenSuspects {}
 }
 
 fn trial_of(

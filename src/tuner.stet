@@ -30,6 +30,8 @@ pub data Trial { policy: Policy, score: Score, missed: Int }
 // as the best.
 pub data Tuning { textbook: Trial, ranking: List<Trial> }
 
+pub fn Tuning.best(self) -> read Trial { @ranking[0] }
+
 // A table, as each level's rung on the ladder. A lower level never has a shorter slice.
 type Table = List<Int>
 

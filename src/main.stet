@@ -6,8 +6,8 @@ import cli
 import io
 import system
 import ./options { Options }
+import ./output
 import ./policy { AllowanceTooLong, Policy }
-import ./report
 import ./simulation
 import ./timeline
 import ./times { TooLong }
@@ -42,7 +42,7 @@ fn execute(given: Options) {
     if given.command is :run(_, run) {
       any load(_) returned tasks {
         text
-          == report.of_run(tasks, Policy {
+          == output.of_run(tasks, Policy {
             slices: run.slices.slices,
             settings: given.choices()[0],
           }).bytes
@@ -57,8 +57,8 @@ fn execute(given: Options) {
         (any load(_) returned loaded { loaded == tasks })
           and choices == given.choices()
           and search == tune.search()
-          and text == report.of_tuning(tasks, tuning, tune.top).bytes
-          and text.ends_with(report.of_run(tasks, tuning.ranking[0].policy))
+          and text == output.of_tuning(tasks, tuning, tune.top).bytes
+          and text.ends_with(output.of_run(tasks, tuning.ranking[0].policy))
       }
     }
   }
@@ -88,14 +88,14 @@ fn execute(given: Options) {
       tasks = load(file)
 
       // This comes first, so that a run that fails prints nothing.
-      text = report.of_run(tasks, policy)
+      text = output.of_run(tasks, policy)
       if run.trace { print_timeline(tasks, policy) }
       io.write_stdout(text)
     }
     :tune(file, tune) => {
       tasks = load(file)
       tuning = tuner.tune(tasks, given.choices(), tune.search())
-      io.write_stdout(report.of_tuning(tasks, tuning, tune.top))
+      io.write_stdout(output.of_tuning(tasks, tuning, tune.top))
     }
   }
 }

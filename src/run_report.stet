@@ -1,29 +1,13 @@
-// Lays out a run's figures for a person to read.
+// Lays out all that was found in one run, for a person to read. It's what `run` prints, and what
+// `tune` ends with.
 import unicode
 import ./cheating { Signs }
-import ./counts { Count }
 import ./figures { Figures, Score, Slowdown, no_slowdown, rounded_ratio }
 import ./policy { Policy }
 import ./times
-import ./tuner { Trial, Tuning }
-import ./warnings { Warnings }
 import ./workload { Workload }
 
-// Runs the workload, and describes what happened.
-pub fn of_run(tasks: Workload, policy: Policy) -> Text {
-  // The figures and the signs come from this very workload and policy, which is the one printed.
-  claim before figures.measure(measured, under) { measured == tasks and under == policy }
-  claim before cheating.watch(watched, under) { watched == tasks and under == policy }
-  claim if succeeds {
-    result.starts_with(summary(tasks, policy, figures.measure(tasks, policy)))
-  }
-
-  with_signs(tasks, policy, cheating.watch(tasks, policy))
-}
-
-// It's given the signs so that `of_tuning`, which needs them too, only simulates for them once.
-fn with_signs(tasks: Workload, policy: Policy, signs: [Signs]) -> Text {
-  found = figures.measure(tasks, policy)
+pub fn text(tasks: Workload, policy: Policy, found: Figures, signs: [Signs]) -> Text {
   [
     summary(tasks, policy, found),
     level_table(policy, found),
@@ -32,94 +16,18 @@ fn with_signs(tasks: Workload, policy: Policy, signs: [Signs]) -> Text {
   ].join("\n")
 }
 
-// Lists the best tables, and ends with just what `run` prints for the best of all.
-pub fn of_tuning(tasks: Workload, tuning: Tuning, top: Count) -> Text {
-  // The first in the ranking is the one that's recommended, and the one whose figures are printed.
-  claim if succeeds {
-    result.starts_with(headline(tuning.ranking.size, tuning.ranking[0], has_several_pairs(tuning)))
-  }
-
-  claim if succeeds { result.ends_with(of_run(tasks, tuning.ranking[0].policy)) }
-
-  // The warnings are found with the signs that `run` finds under it.
-  claim if succeeds {
-    result.contains(
-      warnings_text(warnings.find(tasks, tuning, cheating.watch(tasks, tuning.ranking[0].policy)))
-    )
-  }
-
-  best = tuning.best().policy
-  signs = cheating.watch(tasks, best)
-  [
-    headline(tuning.ranking.size, tuning.ranking[0], has_several_pairs(tuning)),
-    ranking_table(tuning, top, has_deadlines(tasks))
-      + warnings_text(warnings.find(tasks, tuning, signs)),
-    "To get these figures again, give `mlfq run` this workload and the policy's options.\n",
-    with_signs(tasks, best, signs),
-  ].join("\n")
-}
-
-fn warnings_text(found: Warnings) -> Text {
-  warning("the textbook table", found.hidden.textbook)
-    + warning("the stock policy ({queue_options_text(found.stock_policy)})", found.hidden.stock)
-}
-
-fn warning(judge: Str, names: [Text]) -> Text {
-  if names.is_empty() { return "" }
-  "\nSuspected under {judge}, but not the recommended one: {names.join(", ")}\n"
-}
-
-fn headline(tries: Size, best: Trial, names_pair: Bool) -> Text {
-  var choice = times.format_list(best.policy.slices)
-  if names_pair {
-    settings = best.policy.settings
-    choice += " with allowance {settings.slices_per_allowance}"
-    choice += " and boost {times.format(settings.boost_period)}"
-  }
-
-  // No table has less lateness than the best one, and any lateness is a miss.
-  "Tried {tries.with_noun("table", "tables")}, and recommend {choice}.\n"
-    + if best.score.lateness > 0 { "No table that was tried meets every deadline.\n" } else { "" }
-}
-
-fn has_several_pairs(tuning: Tuning) -> Bool {
-  tuning.ranking.any(trial => trial.policy.settings != tuning.textbook.policy.settings)
-}
-
-// Lists the first `top` trials, and the textbook one.
-fn ranking_table(tuning: Tuning, top: Count, shows_misses: Bool) -> Text {
-  shows_pairs = has_several_pairs(tuning)
-  var headings: List<Text> = ["Rank", "Score"]
-  if shows_pairs { headings += ["Allowance", "Boost"] }
-
-  var rows: List<List<Text>> = [headings + ["Slices"]]
-  for at, trial in tuning.ranking {
-    if at >= top and trial != tuning.textbook { continue }
-    Policy { slices, settings } = trial.policy
-    var row: List<Text> = ["{at + 1}", score_text(trial.score, trial.missed, shows_misses)]
-    if shows_pairs {
-      row += ["{settings.slices_per_allowance}", times.format(settings.boost_period)]
-    }
-
-    note = if trial == tuning.textbook { " (the textbook table)" } else { "" }
-    rows.push(row + [times.format_list(slices) + note])
-  }
-
-  unicode.format_table(rows, List.filled(headings.size, unicode.Align.right))
-}
-
 // Returns the options with which `run` uses exactly this policy.
 fn options_text(policy: Policy) -> Text {
   "{queue_options_text(policy)} --switch-cost {times.format(policy.settings.switch_cost)}"
 }
 
-fn queue_options_text(policy: Policy) -> Text {
+pub fn queue_options_text(policy: Policy) -> Text {
   settings = policy.settings
   "--slices {times.format_list(policy.slices)} --allowance {settings.slices_per_allowance} "
     + "--boost {times.format(settings.boost_period)}"
 }
 
-fn summary(tasks: Workload, policy: Policy, found: Figures) -> Text {
+pub fn summary(tasks: Workload, policy: Policy, found: Figures) -> Text {
   elapsed = found.elapsed()
   computed = found.computed()
   switching = found.switches() * policy.settings.switch_cost
@@ -236,9 +144,9 @@ fn numeric_table(rows: [List<Text>]) -> Text {
   }))
 }
 
-fn has_deadlines(tasks: Workload) -> Bool { tasks.any(task => task.deadline is not none) }
+pub fn has_deadlines(tasks: Workload) -> Bool { tasks.any(task => task.deadline is not none) }
 
-fn score_text(score: Score, missed: Int, shows_misses: Bool) -> Text {
+pub fn score_text(score: Score, missed: Int, shows_misses: Bool) -> Text {
   slowdown = slowdown_text(score.slowdown)
   if not shows_misses { return slowdown }
   if missed == 0 { return "0 missed, {slowdown}" }

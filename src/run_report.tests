@@ -1,5 +1,5 @@
 import ./model
-import ./policy { Settings }
+import ./output
 import ./samples { SmallPolicy, SmallWorkload }
 import ./simulation { Event }
 
@@ -69,39 +69,9 @@ test "every printed verdict agrees with the plain version's" (
     "short: run {each(80, 130)}us, dodge 1us\nfitted: run {policy.slices[0] - 1}us, repeat 12"
   ) + rivals.tasks()
 
-  report = of_run(tasks, policy)
+  report = output.of_run(tasks, policy)
   events = model.events(tasks, policy)
   for id, task in tasks {
     expect printed_verdict(report, task.name) == plain_verdict(plain_turns(events, id))
   }
-}
-
-fn trial_of(
-  slice: Int,
-  slices_per_allowance: Int,
-  boost_period: Int,
-  slowdown: Int,
-) -> tuner.Trial {
-  settings = Settings { slices_per_allowance, boost_period, switch_cost: 0 }
-  tuner.Trial {
-    policy: Policy { slices: [slice], settings },
-    score: Score { lateness: 0, slowdown },
-    missed: 0,
-  }
-}
-
-test "several pairs are named, even if only the winner's rows are listed" {
-  textbook = trial_of(10_000, 12, 500, 30_000)
-  tuning = Tuning {
-    textbook,
-    ranking: [trial_of(90, 12, 500, 10_000), trial_of(10_000, 1, 500, 20_000), textbook],
-  }
-
-  expect headline(3, tuning.ranking[0], has_several_pairs(tuning))
-    == "Tried 3 tables, and recommend 90us with allowance 12 and boost 500us.\n"
-  expect ranking_table(tuning, 1, false).lines() == [
-    "Rank   Score  Allowance  Boost  Slices",
-    "   1  1.0000         12  500us  90us",
-    "   3  3.0000         12  500us  10ms (the textbook table)",
-  ]
 }

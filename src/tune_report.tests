@@ -1,0 +1,27 @@
+import ./figures { Score }
+import ./policy { Settings }
+
+fn trial_of(slice: Int, slices_per_allowance: Int, boost_period: Int, slowdown: Int) -> Trial {
+  settings = Settings { slices_per_allowance, boost_period, switch_cost: 0 }
+  Trial {
+    policy: Policy { slices: [slice], settings },
+    score: Score { lateness: 0, slowdown },
+    missed: 0,
+  }
+}
+
+test "several pairs are named, even if only the winner's rows are listed" {
+  textbook = trial_of(10_000, 12, 500, 30_000)
+  tuning = Tuning {
+    textbook,
+    ranking: [trial_of(90, 12, 500, 10_000), trial_of(10_000, 1, 500, 20_000), textbook],
+  }
+
+  expect headline(3, tuning.ranking[0], has_several_pairs(tuning))
+    == "Tried 3 tables, and recommend 90us with allowance 12 and boost 500us.\n"
+  expect ranking_table(tuning, 1, false).lines() == [
+    "Rank   Score  Allowance  Boost  Slices",
+    "   1  1.0000         12  500us  90us",
+    "   3  3.0000         12  500us  10ms (the textbook table)",
+  ]
+}

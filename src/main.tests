@@ -776,6 +776,20 @@ test "a tie goes to the earlier boost, and the warning is about the winning pair
   with_tool(() => expect run_command(arguments, input: input) == CommandResult { stdout })
 }
 
+test "several pairs are named, even if --top lists only the winner's rows" with scenarios {
+  arguments = "tune - --levels 1 --tries 1 --allowance 3,1 --top 1"
+  ranking = """
+    Tried 2 tables, and recommend 10ms with allowance 3 and boost 1s.
+
+    Rank   Score  Allowance  Boost  Slices
+       1  1.0100          3     1s  10ms (the textbook table)
+
+
+    """
+
+  with_tool(() => expect run_command(arguments, input: "a: run 1ms").stdout.starts_with(ranking))
+}
+
 test "lists that repeat one value make one pair" with scenarios {
   arguments = "tune - --levels 1 --tries 1 --allowance 3,3 --boost 1s,1000ms"
   input = """

@@ -25,15 +25,7 @@ pub fn of_run(tasks: Workload, policy: Policy) -> Text {
 // Lists the best tables, and ends with just what `run` prints for the best of all.
 pub fn of_tuning(tasks: Workload, tuning: Tuning, top: Count) -> Text {
   // The first in the ranking is the one that's recommended, and the one whose figures are printed.
-  claim if succeeds {
-    result.starts_with(
-      tune_report.headline(
-        tuning.ranking.size,
-        tuning.ranking[0],
-        tune_report.has_several_pairs(tuning),
-      )
-    )
-  }
+  claim if succeeds { result.starts_with(tune_report.headline(tuning)) }
 
   claim if succeeds { result.ends_with(of_run(tasks, tuning.ranking[0].policy)) }
 

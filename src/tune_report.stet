@@ -2,7 +2,8 @@
 // warnings.
 import unicode
 import ./counts { Count }
-import ./policy { Policy }
+import ./figures { Score }
+import ./policy { Policy, Settings }
 import ./run_report { queue_options_text, score_text }
 import ./times
 import ./tuner { Trial, Tuning }
@@ -10,41 +11,48 @@ import ./warnings { Warnings }
 
 pub fn text(tuning: Tuning, top: Count, shows_misses: Bool, warned: Warnings) -> Text {
   [
-    headline(tuning.ranking.size, tuning.ranking[0], has_several_pairs(tuning)),
+    headline(tuning),
     ranking_table(tuning, top, shows_misses) + warnings_text(warned),
     "To get these figures again, give `mlfq run` this workload and the policy's options.\n",
   ].join("\n")
 }
 
-pub fn headline(tries: Size, best: Trial, names_pair: Bool) -> Text {
-  var choice = times.format_list(best.policy.slices)
-  if names_pair {
-    settings = best.policy.settings
-    choice += " with allowance {settings.slices_per_allowance}"
-    choice += " and boost {times.format(settings.boost_period)}"
-  }
+pub fn headline(tuning: Tuning) -> Text {
+  // It's all about the first in the ranking.
+  claim result
+    == "Tried {tuning.ranking.size.with_noun("table", "tables")}, and recommend "
+      + times.format_list(tuning.ranking[0].policy.slices)
+      + (if tuning.has_several_pairs { pair_text(tuning.ranking[0].policy.settings) } else { "" })
+      + ".\n"
+      + lateness_notice(tuning.ranking[0].score)
 
-  // No table has less lateness than the best one, and any lateness is a miss.
-  "Tried {tries.with_noun("table", "tables")}, and recommend {choice}.\n"
-    + if best.score.lateness > 0 { "No table that was tried meets every deadline.\n" } else { "" }
+  Trial { policy, score, .. } = tuning.best()
+  tables = tuning.ranking.size.with_noun("table", "tables")
+  slices = times.format_list(policy.slices)
+  pair = if tuning.has_several_pairs { pair_text(policy.settings) } else { "" }
+  "Tried {tables}, and recommend {slices}{pair}.\n{lateness_notice(score)}"
 }
 
-pub fn has_several_pairs(tuning: Tuning) -> Bool {
-  tuning.ranking.any(trial => trial.policy.settings != tuning.textbook.policy.settings)
+fn pair_text(settings: Settings) -> Text {
+  " with allowance {settings.slices_per_allowance} and boost {times.format(settings.boost_period)}"
+}
+
+// No table has less lateness than the best one, and any lateness is a miss.
+fn lateness_notice(best: Score) -> Str {
+  if best.lateness > 0 { "No table that was tried meets every deadline.\n" } else { "" }
 }
 
 // Lists the first `top` trials, and the textbook one.
 fn ranking_table(tuning: Tuning, top: Count, shows_misses: Bool) -> Text {
-  shows_pairs = has_several_pairs(tuning)
   var headings: List<Text> = ["Rank", "Score"]
-  if shows_pairs { headings += ["Allowance", "Boost"] }
+  if tuning.has_several_pairs { headings += ["Allowance", "Boost"] }
 
   var rows: List<List<Text>> = [headings + ["Slices"]]
   for at, trial in tuning.ranking {
     if at >= top and trial != tuning.textbook { continue }
     Policy { slices, settings } = trial.policy
     var row: List<Text> = ["{at + 1}", score_text(trial.score, trial.missed, shows_misses)]
-    if shows_pairs {
+    if tuning.has_several_pairs {
       row += ["{settings.slices_per_allowance}", times.format(settings.boost_period)]
     }
 

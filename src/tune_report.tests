@@ -1,6 +1,3 @@
-import ./figures { Score }
-import ./policy { Settings }
-
 fn trial_of(slice: Int, slices_per_allowance: Int, boost_period: Int, slowdown: Int) -> Trial {
   settings = Settings { slices_per_allowance, boost_period, switch_cost: 0 }
   Trial {
@@ -15,9 +12,10 @@ test "several pairs are named, even if only the winner's rows are listed" {
   tuning = Tuning {
     textbook,
     ranking: [trial_of(90, 12, 500, 10_000), trial_of(10_000, 1, 500, 20_000), textbook],
+    has_several_pairs: true,
   }
 
-  expect headline(3, tuning.ranking[0], has_several_pairs(tuning))
+  expect headline(tuning)
     == "Tried 3 tables, and recommend 90us with allowance 12 and boost 500us.\n"
   expect ranking_table(tuning, 1, false).lines() == [
     "Rank   Score  Allowance  Boost  Slices",

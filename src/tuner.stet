@@ -28,7 +28,7 @@ pub data Trial { policy: Policy, score: Score, missed: Int }
 
 // `ranking` has every table that was tried, with the best first. `textbook` has the same settings
 // as the best.
-pub data Tuning { textbook: Trial, ranking: List<Trial> }
+pub data Tuning { textbook: Trial, ranking: List<Trial>, has_several_pairs: Bool }
 
 pub fn Tuning.best(self) -> read Trial { @ranking[0] }
 
@@ -127,7 +127,11 @@ pub fn tune(tasks: Workload, choices: Choices, search: Search) -> Tuning {
   ranking = ranked(tried)
   best = ranking[0].policy.settings
   found = textbooks.first_where(trial => trial.policy.settings == best)
-  Tuning { textbook: found else panic("every search begins with the textbook table"), ranking }
+  Tuning {
+    textbook: found else panic("every search begins with the textbook table"),
+    ranking,
+    has_several_pairs: choices.size > 1,
+  }
 }
 
 // Of tables with the same score, the one that was tried first stays first.

@@ -6,14 +6,15 @@ import ./times { Span }
 import ./workload { Task }
 
 // figures.tests works this one out by hand.
-const pair = "a: run 17us\nb: start 3us, run 2us, wait 3us, repeat 2\n"
-const pair_options = "--slices 10us,20us --allowance 1 --boost 1ms --switch-cost 1us"
+const two_tasks = "a: run 17us\nb: start 3us, run 2us, wait 3us, repeat 2\n"
 
+// The machine has that workload in a file named tasks.
 fn with_tool(scene: fn()) {
-  scenarios.run(main, autostart: false, files: [("pair", pair)], scene)
+  scenarios.run(main, autostart: false, files: [("tasks", two_tasks)], scene)
 }
 
 test "run prints the figures of a file, or of standard input" with scenarios {
+  options = "--slices 10us,20us --allowance 1 --boost 1ms --switch-cost 1us"
   stdout = """
     Policy     --slices 10us,20us --allowance 1 --boost 1ms --switch-cost 1us
     Score      2.5147 (the tasks' mean slowdown, where 1 is ideal)
@@ -35,8 +36,8 @@ test "run prints the figures of a file, or of standard input" with scenarios {
     """
 
   with_tool(() => {
-    expect run_command("run pair {pair_options}") == CommandResult { stdout }
-    expect run_command("run - {pair_options}", input: pair) == CommandResult { stdout }
+    expect run_command("run tasks {options}") == CommandResult { stdout }
+    expect run_command("run - {options}", input: two_tasks) == CommandResult { stdout }
   })
 }
 
@@ -172,45 +173,45 @@ test "a missing file exits with 2" with scenarios {
 
 test "a wrong option exits with 2, and is named" with scenarios {
   (arguments, name) = each(
-    ("tune pair --levels 65", "--levels"),
-    ("tune pair --tries 0", "--tries"),
-    ("tune pair --shortest 2ms --longest 1ms", "--shortest"),
-    ("run pair", "--slices"),
-    ("run pair --slices 1ms,0ms", "--slices"),
-    ("run pair --slices 1ms,", "--slices"),
-    ("run pair --slices 1ms{",1ms".repeat(64)}", "--slices"),
-    ("run pair --slices 1ms --boost 0s", "--boost"),
-    ("run pair --slices 1ms --boost 0.9us", "--boost"),
-    ("run pair --slices 1ms --switch-cost=-0.1us", "--switch-cost"),
-    ("run pair --slices 1ms --allowance 0", "--allowance"),
-    ("run pair --slices 1ms --allowance 9223372036854775807", "--allowance"),
-    ("tune pair --longest 30000y", "--allowance"),
-    ("run pair --slices 1ms --switch-cost=-1us", "--switch-cost"),
-    ("run pair --slices 1ms --boost 100ms,1s", "--boost"),
-    ("run pair --slices 1ms --boost 1s,1000ms", "--boost"),
-    ("run pair --slices 1ms --allowance 1,2", "--allowance"),
-    ("run pair --slices 1ms --allowance 2,2", "--allowance"),
-    ("--allowance 2,2 run pair --slices 1ms", "--allowance"),
-    ("tune pair --allowance=", "--allowance"),
-    ("tune pair --allowance 1,", "--allowance"),
-    ("tune pair --allowance 1,,2", "--allowance"),
-    ("tune pair --allowance 1,0", "--allowance"),
-    ("tune pair --allowance 1,2.5", "--allowance"),
-    ("tune pair --allowance 1,9223372036854775807 --tries 1", "--allowance"),
-    ("tune pair --boost=", "--boost"),
-    ("tune pair --boost ,1s", "--boost"),
-    ("tune pair --boost 1s,5", "--boost"),
-    ("tune pair --boost 1s,0.9us", "--boost"),
-    ("tune pair --tick 0us", "--tick"),
-    ("tune pair --tick 0.9us", "--tick"),
-    ("tune pair --tick=-1ms", "--tick"),
-    ("tune pair --tick 4", "--tick"),
-    ("tune pair --tick 1ms,4ms", "--tick"),
-    ("tune pair --tick 99999y", "--tick"),
-    ("tune pair --tick=", "--tick"),
-    ("run pair --slices 4ms --tick 4ms", "--tick"),
-    ("tune pair --tick 30000y", "--allowance"),
-    ("tune pair --tick 20000y --longest 35000y --allowance 1", "--allowance"),
+    ("tune tasks --levels 65", "--levels"),
+    ("tune tasks --tries 0", "--tries"),
+    ("tune tasks --shortest 2ms --longest 1ms", "--shortest"),
+    ("run tasks", "--slices"),
+    ("run tasks --slices 1ms,0ms", "--slices"),
+    ("run tasks --slices 1ms,", "--slices"),
+    ("run tasks --slices 1ms{",1ms".repeat(64)}", "--slices"),
+    ("run tasks --slices 1ms --boost 0s", "--boost"),
+    ("run tasks --slices 1ms --boost 0.9us", "--boost"),
+    ("run tasks --slices 1ms --switch-cost=-0.1us", "--switch-cost"),
+    ("run tasks --slices 1ms --allowance 0", "--allowance"),
+    ("run tasks --slices 1ms --allowance 9223372036854775807", "--allowance"),
+    ("tune tasks --longest 30000y", "--allowance"),
+    ("run tasks --slices 1ms --switch-cost=-1us", "--switch-cost"),
+    ("run tasks --slices 1ms --boost 100ms,1s", "--boost"),
+    ("run tasks --slices 1ms --boost 1s,1000ms", "--boost"),
+    ("run tasks --slices 1ms --allowance 1,2", "--allowance"),
+    ("run tasks --slices 1ms --allowance 2,2", "--allowance"),
+    ("--allowance 2,2 run tasks --slices 1ms", "--allowance"),
+    ("tune tasks --allowance=", "--allowance"),
+    ("tune tasks --allowance 1,", "--allowance"),
+    ("tune tasks --allowance 1,,2", "--allowance"),
+    ("tune tasks --allowance 1,0", "--allowance"),
+    ("tune tasks --allowance 1,2.5", "--allowance"),
+    ("tune tasks --allowance 1,9223372036854775807 --tries 1", "--allowance"),
+    ("tune tasks --boost=", "--boost"),
+    ("tune tasks --boost ,1s", "--boost"),
+    ("tune tasks --boost 1s,5", "--boost"),
+    ("tune tasks --boost 1s,0.9us", "--boost"),
+    ("tune tasks --tick 0us", "--tick"),
+    ("tune tasks --tick 0.9us", "--tick"),
+    ("tune tasks --tick=-1ms", "--tick"),
+    ("tune tasks --tick 4", "--tick"),
+    ("tune tasks --tick 1ms,4ms", "--tick"),
+    ("tune tasks --tick 99999y", "--tick"),
+    ("tune tasks --tick=", "--tick"),
+    ("run tasks --slices 4ms --tick 4ms", "--tick"),
+    ("tune tasks --tick 30000y", "--allowance"),
+    ("tune tasks --tick 20000y --longest 35000y --allowance 1", "--allowance"),
   )
 
   with_tool(() => {
@@ -224,8 +225,8 @@ test "a workload that can be run is never blamed for a table or an allowance" (
   allowance: Count,
 ) with scenarios {
   command = each(
-    "run pair --slices 1us,{slice}us",
-    "tune pair --shortest 1us --longest {slice}us --tries 6",
+    "run tasks --slices 1us,{slice}us",
+    "tune tasks --shortest 1us --longest {slice}us --tries 6",
   )
 
   with_tool(() => {
@@ -237,13 +238,13 @@ test "a workload that can be run is never blamed for a table or an allowance" (
 test "a time in an option is rounded down to a microsecond, as one in a workload is"
     with scenarios {
   (finer, whole) = each(
-    ("run pair --slices 9.9us", "run pair --slices 9us"),
-    ("run pair --slices 5us --switch-cost 1.5us", "run pair --slices 5us --switch-cost 1us"),
-    ("run pair --slices 5us --switch-cost 900ns", "run pair --slices 5us --switch-cost 0us"),
-    ("run pair --slices 5us --boost 0.0129ms", "run pair --slices 5us --boost 12us"),
-    ("tune pair --shortest 2.5us --longest 4us", "tune pair --shortest 2us --longest 4us"),
-    ("tune pair --shortest 2us --longest 4.5us", "tune pair --shortest 2us --longest 4us"),
-    ("tune pair --tries 9 --tick 3.9us", "tune pair --tries 9 --tick 3us"),
+    ("run tasks --slices 9.9us", "run tasks --slices 9us"),
+    ("run tasks --slices 5us --switch-cost 1.5us", "run tasks --slices 5us --switch-cost 1us"),
+    ("run tasks --slices 5us --switch-cost 900ns", "run tasks --slices 5us --switch-cost 0us"),
+    ("run tasks --slices 5us --boost 0.0129ms", "run tasks --slices 5us --boost 12us"),
+    ("tune tasks --shortest 2.5us --longest 4us", "tune tasks --shortest 2us --longest 4us"),
+    ("tune tasks --shortest 2us --longest 4.5us", "tune tasks --shortest 2us --longest 4us"),
+    ("tune tasks --tries 9 --tick 3.9us", "tune tasks --tries 9 --tick 3us"),
   )
 
   with_tool(() => expect run_command(finer) == CommandResult { stdout: run_command(whole).stdout })
@@ -272,8 +273,8 @@ test "tune lists the best tables and the textbook one, and then the best one's f
     """
 
   with_tool(() => {
-    figures = run_command("run pair --slices 9us,9us {settings}").stdout
-    expect run_command("tune pair --levels 2 --shortest 9us --longest 10us --top 1 {settings}")
+    figures = run_command("run tasks --slices 9us,9us {settings}").stdout
+    expect run_command("tune tasks --levels 2 --shortest 9us --longest 10us --top 1 {settings}")
       == CommandResult { stdout: ranking + figures }
   })
 }
@@ -317,6 +318,9 @@ test "tune adds no warning when it recommends the textbook table" with scenarios
   })
 }
 
+// Writes tasks as a workload's file.
+fn workload_text(tasks: [Task]) -> Text { tasks.map(task => task_line(task)).join("") }
+
 fn task_line(task: Task) -> Text {
   bursts = task.bursts.map(burst => "run {burst.run}us, wait {burst.wait}us").join(", ")
   dodge = if task.dodge is some(margin) { ", dodge {margin}us" } else { "" }
@@ -341,17 +345,24 @@ fn ranking_cells(row: Str) -> List<Text> {
     .filter(cell => not cell.is_empty())
 }
 
-// Tunes the workload, and runs it again with the options that were printed. `settings` has to be
+// Runs the workload with the options that `tune` printed, and returns the report, which has to be
+// the one that `tune` ended with.
+fn checked_rerun(tuned: Str, input: Str) -> Text {
+  rerun = run_command("run - {after_label(tuned, "Policy")}", input: input)
+  expect rerun.exit_code == 0 and tuned.ends_with("options.\n\n{rerun.stdout}")
+  rerun.stdout
+}
+
+// Tunes the workload, and holds its recommendation and first rank to a rerun. `settings` has to be
 // written as the tool writes it.
 fn expect_same_rerun(input: Str, search: Str, settings: Str) {
   tuned = run_command("tune - {search} {settings}", input: input).stdout
-  rerun = run_command("run - {after_label(tuned, "Policy")}", input: input)
-  expect rerun.exit_code == 0 and tuned.ends_with("options.\n\n{rerun.stdout}")
+  rerun = checked_rerun(tuned, input)
 
   [score, .., slices] = ranking_cells(after_label(tuned, "   1 ")) else panic("no first rank")
   expect after_label(tuned, "Tried").ends_with("recommend {slices}.")
-  expect after_label(rerun.stdout, "Score").starts_with("{score} ")
-  expect after_label(rerun.stdout, "Policy") == "--slices {slices} {settings}"
+  expect after_label(rerun, "Score").starts_with("{score} ")
+  expect after_label(rerun, "Policy") == "--slices {slices} {settings}"
 }
 
 fn settings_text(small: SmallPolicy) -> Text {
@@ -364,7 +375,7 @@ test "rerunning the recommended table gives exactly the printed figures" (
   deadlines: SmallDeadlines,
   small: SmallPolicy,
 ) with scenarios {
-  input = each(tasks.tasks(), tasks.tasks_with(deadlines)).map(task => task_line(task)).join("")
+  input = workload_text(each(tasks.tasks(), tasks.tasks_with(deadlines)))
   search = "--levels {small.policy().slices.size} --shortest 1us --longest 50us --tries 20"
   with_tool(() => expect_same_rerun(input, search, settings_text(small)))
 }
@@ -384,8 +395,8 @@ test "a rerun gives the same figures when the times are long, or aren't round" w
   with_tool(() => expect_same_rerun(input, search, settings))
 }
 
-fn suspects_in(output: Str) -> List<Str> {
-  output.lines().filter(line => line.contains("SUSPECT")).map(line => line.cut(' ').0)
+fn suspects_in(output: Str) -> List<Text> {
+  output.lines().filter(line => line.contains("SUSPECT")).map(line => "{line.cut(' ').0}")
 }
 
 test "tune warns of exactly the tasks that run suspects only under the textbook table" (
@@ -395,7 +406,7 @@ test "tune warns of exactly the tasks that run suspects only under the textbook 
   // Each of the textbook table's slices is --longest, which is what zed's bursts are cut to fit.
   longest = 20 + small.top
   input = "zed: run {longest - 1}us, repeat 12\n"
-    + rivals.tasks().map(task => task_line(task)).join("")
+    + workload_text(rivals.tasks())
     + "abe: run {7 * longest}us, dodge 1us\n"
 
   search = "--levels {small.policy().slices.size} --shortest 8us --longest {longest}us --tries 12"
@@ -407,19 +418,10 @@ test "tune warns of exactly the tasks that run suspects only under the textbook 
     (_, some(textbook)) =
       tuned.cut_text(" (the textbook table)").0.cut_last(' ') else panic("no ranking")
 
-    under_textbook = run_command("run - --slices {textbook} {settings}", input: input)
-    under_best = run_command("run - {after_label(tuned, "Policy")}", input: input)
-    expect under_textbook.exit_code == 0 and under_best.exit_code == 0
-
-    hidden = suspects_in(under_textbook.stdout)
-      .filter(name => not suspects_in(under_best.stdout).has(name))
-
-    label = "Suspected under the textbook table, but not the recommended one:"
-    if hidden.is_empty() {
-      expect not tuned.contains(label)
-    } else {
-      expect after_label(tuned, label) == hidden.join(", ")
-    }
+    under_textbook = suspects_under("--slices {textbook} {settings}", input)
+    under_best = suspects_under(after_label(tuned, "Policy"), input)
+    expect warned_of(tuned, "the textbook table")
+      == under_textbook.filter(name => not under_best.has(name))
   })
 }
 
@@ -427,8 +429,8 @@ test "the options that are left out have their defaults, in tune as in run" with
   with_tool(() => {
     settings = "--allowance 2 --boost 1s --switch-cost 10us"
     search = "--levels 4 --shortest 100us --longest 200ms --tries 1000 --top 5"
-    expect run_command("run pair --slices 5us") == run_command("run pair --slices 5us {settings}")
-    expect run_command("tune pair") == run_command("tune pair {search} {settings}")
+    expect run_command("run tasks --slices 5us") == run_command("run tasks --slices 5us {settings}")
+    expect run_command("tune tasks") == run_command("tune tasks {search} {settings}")
   })
 }
 
@@ -876,8 +878,7 @@ test "tuning lists ends as tuning the best of their pairs alone does, and as its
   a: SmallPolicy,
   b: SmallPolicy,
 ) with scenarios {
-  input = tasks.tasks_with(deadlines).map(task => task_line(task)).join("")
-    + "zed: run 19us, repeat 12, deadline 60us\n"
+  input = workload_text(tasks.tasks_with(deadlines)) + "zed: run 19us, repeat 12, deadline 60us\n"
 
   tune = "tune - --levels 2 --shortest 8us --longest 20us --tries 4 --switch-cost {a.switch_cost}us"
   allowances = [a.slices_per_allowance, b.slices_per_allowance].map(count => "{count}")
@@ -896,9 +897,7 @@ test "tuning lists ends as tuning the best of their pairs alone does, and as its
     lists = "--allowance {allowances.join(",")} --boost {boosts.join(",")}"
     tuned = run_command("{tune} {lists}", input: input).stdout
     expect after_ranking(tuned) == after_ranking(best)
-
-    rerun = run_command("run - {after_label(tuned, "Policy")}", input: input)
-    expect rerun.exit_code == 0 and tuned.ends_with("options.\n\n{rerun.stdout}")
+    _ = checked_rerun(tuned, input)
   })
 }
 
@@ -1147,7 +1146,7 @@ test "with --tick, every printed slice is whole ticks, and a rerun gives the sam
   small: SmallPolicy,
   tick: Tick,
 ) with scenarios {
-  input = tasks.tasks_with(deadlines).map(task => task_line(task)).join("")
+  input = workload_text(tasks.tasks_with(deadlines))
   levels = small.policy().slices.size
   search = "--levels {levels} --shortest 1us --longest 50us --tries 12 --top 12 --tick {tick}us"
   settings = settings_text(small)
@@ -1312,7 +1311,7 @@ test "the stock policy's warning follows the textbook table's, and repeats no na
 fn suspects_under(options: Str, input: Str) -> List<Text> {
   result = run_command("run - {options}", input: input)
   expect result.exit_code == 0
-  suspects_in(result.stdout).map(name => "{name}")
+  suspects_in(result.stdout)
 }
 
 test "whatever the options, tune names each of the stock policy's suspects once" (
@@ -1323,7 +1322,7 @@ test "whatever the options, tune names each of the stock policy's suspects once"
 ) with scenarios {
   // zed and abe are cut to fit the stock policy's top slice, and wide its bottom one.
   input = "zed: run 9.9ms, repeat 400\nwide: start 5s, run 75ms, repeat 24\n"
-    + rivals.tasks().map(task => task_line(task).replace("us", "ms")).join("")
+    + workload_text(rivals.tasks()).replace("us", "ms")
     + "sly: run 600ms, dodge 20us\nabe: start 8s, run 9.8ms, repeat 400\n"
 
   switch_cost = "--switch-cost {a.switch_cost * b.boost_period}ms"
@@ -1335,8 +1334,7 @@ test "whatever the options, tune names each of the stock policy's suspects once"
   stock = "--slices 10ms,20ms,40ms,80ms --allowance 2 --boost 1s"
   with_tool(() => {
     tuned = run_command("tune - {options}", input: input).stdout
-    var named = suspects_in(tuned).map(name => "{name}")
-    named += warned_of(tuned, "the textbook table")
+    named = suspects_in(tuned) + warned_of(tuned, "the textbook table")
     by_stock = warned_of(tuned, "the stock policy ({stock})")
     suspects = suspects_under("{stock} {switch_cost}", input)
     for suspect in suspects {
@@ -1416,12 +1414,12 @@ test "every clause and option that takes a time refuses m, and takes min" with s
     }
 
     for arguments in [
-      "run pair --slices 1ms,{time}",
-      "run pair --slices 1ms --boost {time}",
-      "run pair --slices 1ms --switch-cost {time}",
-      "tune pair --tries 1 --shortest {time} --longest 1d",
-      "tune pair --tries 1 --longest {time}",
-      "tune pair --tries 1 --tick {time}",
+      "run tasks --slices 1ms,{time}",
+      "run tasks --slices 1ms --boost {time}",
+      "run tasks --slices 1ms --switch-cost {time}",
+      "tune tasks --tries 1 --shortest {time} --longest 1d",
+      "tune tasks --tries 1 --longest {time}",
+      "tune tasks --tries 1 --tick {time}",
     ] {
       expect run_command(arguments).exit_code == if is_refused { 2 } else { 0 }
     }

@@ -1,6 +1,7 @@
-// These tests run the real main on a simulated machine.
+// Helpers for the tests in scenes/, which run the real main on a simulated machine. Each file there
+// covers one subject.
 import server/scenarios { run_command }
-import ./samples { SmallDeadlines, SmallPolicy, SmallWorkload }
+import ./samples { SmallPolicy }
 import ./workload { Task }
 
 // figures.tests works this one out by hand.
@@ -11,6 +12,8 @@ pub fn with_tool(scene: fn()) {
   scenarios.run(main, autostart: false, files: [("tasks", two_tasks)], scene)
 }
 
+pub type Tick = Int where 1 <= it <= 70
+
 // Writes tasks as a workload's file.
 pub fn workload_text(tasks: [Task]) -> Text { tasks.map(task => task_line(task)).join("") }
 
@@ -19,6 +22,11 @@ fn task_line(task: Task) -> Text {
   dodge = if task.dodge is some(margin) { ", dodge {margin}us" } else { "" }
   deadline = if task.deadline is some(limit) { ", deadline {limit}us" } else { "" }
   "{task.name}: start {task.start}us, {bursts}, repeat {task.repeat}{dodge}{deadline}\n"
+}
+
+pub fn settings_text(small: SmallPolicy) -> Text {
+  "--allowance {small.slices_per_allowance} --boost {small.boost_period}us "
+    + "--switch-cost {small.switch_cost}us"
 }
 
 // Returns the rest of the first line that begins with the label.
@@ -57,35 +65,3 @@ pub fn expect_same_rerun(input: Str, search: Str, settings: Str) {
   expect after_label(rerun, "Score").starts_with("{score} ")
   expect after_label(rerun, "Policy") == "--slices {slices} {settings}"
 }
-
-pub fn settings_text(small: SmallPolicy) -> Text {
-  "--allowance {small.slices_per_allowance} --boost {small.boost_period}us "
-    + "--switch-cost {small.switch_cost}us"
-}
-
-test "rerunning the recommended table gives exactly the printed figures" (
-  tasks: SmallWorkload,
-  deadlines: SmallDeadlines,
-  small: SmallPolicy,
-) with scenarios {
-  input = workload_text(each(tasks.tasks(), tasks.tasks_with(deadlines)))
-  search = "--levels {small.policy().slices.size} --shortest 1us --longest 50us --tries 20"
-  with_tool(() => expect_same_rerun(input, search, settings_text(small)))
-}
-
-// The generated times above are all under a millisecond.
-test "a rerun gives the same figures when the times are long, or aren't round" with scenarios {
-  input = "hog: run 9s\nrival: run 7s, dodge 1ms\neditor: run 30ms, wait 100ms, repeat 90"
-  search = "--levels 3 --tries 6 "
-    + each("--shortest 10.001ms --longest 1.000001s", "--shortest 2s --longest 1000y")
-
-  settings = each(
-    "--allowance 2 --boost 5s --switch-cost 10us",
-    "--allowance 3 --boost 1.000001s --switch-cost 1.001ms",
-    "--allowance 17 --boost 1152921504606.846976s --switch-cost 3600.000001s",
-  )
-
-  with_tool(() => expect_same_rerun(input, search, settings))
-}
-
-pub type Tick = Int where 1 <= it <= 70

@@ -1,16 +1,22 @@
 import random
-import ./policy { Settings }
-import ./samples { SmallPolicy, SmallWorkload }
+import ./samples { SmallPolicy, SmallWorkload, policy_of }
 import ./workload { Burst, Task }
 
-const textbook = Policy {
-  slices: [10_000, 20_000, 40_000],
-  settings: Settings { slices_per_allowance: 2, boost_period: 1_000_000, switch_cost: 10 },
+const three_levels = policy_of(
+  [10_000, 20_000, 40_000],
+  boost_period: 1_000_000,
+  switch_cost: 10,
+  slices_per_allowance: 2,
+)
+
+// The allowance and the boost are too far off to end a turn.
+fn one_level(slice: Int, switch_cost: Int) -> Policy {
+  policy_of([slice], boost_period: 1_000_000, switch_cost: switch_cost, slices_per_allowance: 1000)
 }
 
 // The task shares the processor with an honest, heavy one.
 fn signs_of(clauses: Str) -> Signs {
-  watch(workload.parse("a: {clauses}\nrival: run 5s"), textbook)[0]
+  watch(workload.parse("a: {clauses}\nrival: run 5s"), three_levels)[0]
 }
 
 test "a task that dodges every turn is suspected on every level" {
@@ -40,8 +46,7 @@ test "a cheater can't hide its dodges among tiny bursts" {
 // Nine of each burst's ten turns are used in full.
 test "a heavy task isn't suspected just because its long bursts end late in a turn" {
   tasks = workload.parse("a: run 99.5ms, wait 4ms, repeat 50")
-  settings = Settings { ..textbook.settings, slices_per_allowance: 1000 }
-  signs = watch(tasks, Policy { slices: [10_000], settings })[0]
+  signs = watch(tasks, one_level(10_000, switch_cost: 10))[0]
   expect signs.total().dodges == 45 and not signs.is_suspect()
 }
 
@@ -52,12 +57,7 @@ test "a task that uses its whole turns shows no signs" {
 }
 
 test "the same behavior gives the same signs, however it's written" {
-  policy = Policy {
-    ..textbook,
-    slices: [100],
-    settings: Settings { ..textbook.settings, slices_per_allowance: 50 },
-  }
-
+  policy = policy_of([100], boost_period: 1_000_000, switch_cost: 10, slices_per_allowance: 50)
   signs = watch(workload.parse("a: run 990us, dodge 1us\nb: run 99us, repeat 10"), policy)
   expect signs[0] == signs[1] and signs[0].suspect_levels() == [0]
 }
@@ -85,17 +85,14 @@ test "any workload has the same signs when its dodges are written out as bursts"
   small_policy: SmallPolicy,
 ) {
   tasks = small.tasks()
-
-  // Only a turn of 10us or more has a last tenth.
-  var policy = small_policy.policy()
-  policy.slices = policy.slices.map(slice => slice + 9)
+  policy = small_policy.dodgeable_policy()
   expect watch(as_plain_bursts(tasks, policy), policy) == watch(tasks, policy)
 }
 
 test "a cheater that's written out as bursts is still suspected on every level" {
   tasks = workload.parse("a: run 5s, dodge 20us\nrival: run 5s")
-  signs = watch(as_plain_bursts(tasks, textbook), textbook)
-  expect signs == watch(tasks, textbook) and signs[0].suspect_levels() == [0, 1, 2]
+  signs = watch(as_plain_bursts(tasks, three_levels), three_levels)
+  expect signs == watch(tasks, three_levels) and signs[0].suspect_levels() == [0, 1, 2]
 }
 
 test "a task that's written as a cheater, but never gets to dodge, shows no signs" {
@@ -106,15 +103,11 @@ test "a task that's written as a cheater, but never gets to dodge, shows no sign
 // On level 0 it dodges after 19us, and drops after 1us more. On level 1 it dodges after 39us, and
 // goes on for 1us and then 10us, which the boost cuts short. Its last 5us are on level 0.
 test "each turn's time goes to its own level, unless a boost cut it short" {
-  settings = Settings { slices_per_allowance: 1, boost_period: 70, switch_cost: 0 }
-  expect watch(workload.parse("a: run 75us, dodge 1us"), Policy {
-    slices: [20, 40],
-    settings,
-  })[0].by_level
-    == [
-      Tally { yields: 1, late: 1, dodges: 1, time: 25, dodged_time: 19 },
-      Tally { yields: 1, late: 1, dodges: 1, time: 40, dodged_time: 39 },
-    ]
+  signs = watch(workload.parse("a: run 75us, dodge 1us"), policy_of([20, 40], boost_period: 70))
+  expect signs[0].by_level == [
+    Tally { yields: 1, late: 1, dodges: 1, time: 25, dodged_time: 19 },
+    Tally { yields: 1, late: 1, dodges: 1, time: 40, dodged_time: 39 },
+  ]
 }
 
 test "the edges of each sign" {
@@ -148,14 +141,6 @@ fn signs_among(clauses: Str, rivals: SmallWorkload, policy: Policy) -> Signs {
   watch(workload.parse("a: {clauses}") + rivals.tasks(), policy)[0]
 }
 
-// The allowance and the boost are too far off to end a turn.
-fn one_level(slice: Int, switch_cost: Int) -> Policy {
-  Policy {
-    slices: [slice],
-    settings: Settings { slices_per_allowance: 1000, boost_period: 1_000_000, switch_cost },
-  }
-}
-
 test "a task that does nearly all its work in dodged turns is suspected, whatever else it does" (
   rivals: SmallWorkload,
   small: SmallPolicy,
@@ -179,9 +164,7 @@ test "a task that dodges whenever it can is suspected, however many turns boosts
   rivals: SmallWorkload,
   small: SmallPolicy,
 ) {
-  var policy = small.policy()
-  policy.slices = policy.slices.map(slice => slice + 19)
-  signs = signs_among("run 1ms, dodge 1us", rivals, policy)
+  signs = signs_among("run 1ms, dodge 1us", rivals, small.policy(shortest: 20))
   for level, tally in signs.by_level {
     expect signs.suspect_levels().has(level) == (tally.dodges >= 5)
   }

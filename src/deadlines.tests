@@ -1,14 +1,12 @@
 import ./figures
 import ./model
-import ./policy { Policy, Settings }
-import ./samples { SmallDeadlines, SmallPolicy, SmallWorkload }
+import ./samples { SmallDeadlines, SmallPolicy, SmallWorkload, policy_of }
 
 fn Stopwatch.counts(self) -> (Int, Int, Int) { (@runs, @missed, @slowest) }
 
 // Returns the first task's runs, misses and slowest run, with slices of 10us and free switches.
 fn counts_of(file: Str) -> (Int, Int, Int) {
-  settings = Settings { slices_per_allowance: 100, boost_period: 1000, switch_cost: 0 }
-  found = figures.measure(workload.parse(file), Policy { slices: [10], settings })
+  found = figures.measure(workload.parse(file), policy_of([10], slices_per_allowance: 100))
   (found.stopwatches.get(0) else panic("it has a deadline")).counts()
 }
 
@@ -37,9 +35,8 @@ test "a run that ends just where the task would dodge is still a run" {
 test "a run can take the whole clock, and its last wait may go past it" {
   longest = times.max_time
   expect counts_of("a: run 1us, wait {longest}us, deadline {longest}us") == (1, 0, 1)
-  settings = Settings { slices_per_allowance: 1, boost_period: longest, switch_cost: longest - 1 }
-  found =
-    figures.measure(workload.parse("a: run 1us, deadline 1us"), Policy { slices: [1], settings })
+  policy = policy_of([1], boost_period: longest, switch_cost: longest - 1)
+  found = figures.measure(workload.parse("a: run 1us, deadline 1us"), policy)
   expect found.stopwatches.values().map(watch => watch.counts()) == [(1, 1, longest)]
 }
 

@@ -1,14 +1,6 @@
 import ./model
-import ./policy { Settings }
-import ./samples { SmallPolicy, SmallWorkload }
+import ./samples { SmallPolicy, SmallWorkload, policy_of }
 import ./simulation { Event }
-
-fn policy_with(switch_cost: Time) -> Policy {
-  Policy {
-    slices: [10, 20],
-    settings: Settings { slices_per_allowance: 1, boost_period: 1000, switch_cost },
-  }
-}
 
 // The timeline, where each | is a switch of 1us:
 //
@@ -16,7 +8,7 @@ fn policy_with(switch_cost: Time) -> Policy {
 test "the figures of a run that was worked out by hand" {
   figures = measure(
     workload.parse("a: run 17us\nb: start 3us, run 2us, wait 3us, repeat 2"),
-    policy_with(1),
+    policy_of([10, 20], switch_cost: 1),
   )
   expect figures.tasks == [
     TaskFigures {
@@ -49,12 +41,14 @@ test "the figures of a run that was worked out by hand" {
 }
 
 test "a task that's alone, with free switches, isn't slowed" {
-  expect measure(workload.parse("a: run 70us, wait 1s, repeat 9"), policy_with(0)).score().slowdown
+  expect measure(workload.parse("a: run 70us, wait 1s, repeat 9"), policy_of([10, 20]))
+      .score().slowdown
     == no_slowdown
 }
 
 test "the greatest slowdown still fits" {
-  figures = measure(workload.parse("a: run 1us"), policy_with(times.max_time - 1))
+  figures =
+    measure(workload.parse("a: run 1us"), policy_of([10, 20], switch_cost: times.max_time - 1))
   expect figures.score().slowdown == i128(times.max_time) * no_slowdown
 }
 

@@ -12,8 +12,6 @@ pub fn with_tool(scene: fn()) {
   scenarios.run(main, autostart: false, files: [("tasks", two_tasks)], scene)
 }
 
-pub type Tick = Int where 1 <= it <= 70
-
 // Writes tasks as a workload's file.
 pub fn workload_text(tasks: [Task]) -> Text { tasks.map(task => task_line(task)).join("") }
 

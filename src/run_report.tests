@@ -60,9 +60,7 @@ test "every printed verdict agrees with the plain version's" (
   rivals: SmallWorkload,
   small: SmallPolicy,
 ) {
-  // Only a turn of 10us or more has a last tenth.
-  var policy = small.policy()
-  policy.slices = policy.slices.map(slice => slice + 9)
+  policy = small.dodgeable_policy()
 
   // The first is near the line in its number of dodges, and the second in their share of its time.
   tasks = workload.parse(

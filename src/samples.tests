@@ -1,13 +1,16 @@
-// Small workloads and policies for generated tests. Their times are so short that bursts, turns,
+// Workloads and policies for tests. The generated ones have times so short that bursts, turns,
 // switches and boosts often end at the same moment.
+import ./counts { Count }
 import ./policy { Policy, Settings }
-import ./times
+import ./times { Span, Time }
 import ./workload { Burst, Task, Workload }
 
 type Short = Int where 0 <= it <= 12
 type Few = Int where 1 <= it <= 3
 type Period = Int where 1 <= it <= 90
 type SwitchCost = Int where 0 <= it <= 3
+
+pub type Tick = Int where 1 <= it <= 70
 
 pub data SmallBurst { run: Short, is_heavy: Bool, wait: Short }
 
@@ -56,17 +59,24 @@ pub fn SmallWorkload.tasks_with(self, deadlines: SmallDeadlines) -> Workload {
   tasks
 }
 
-pub fn SmallPolicy.policy(self) -> Policy {
-  var slices: List<times.Span> = [@top + 1]
+// No slice is shorter than `shortest`.
+pub fn SmallPolicy.policy(self, shortest: Span = 1) -> Policy {
+  var slices: List<Span> = [shortest + @top]
   for slice in @lower {
-    if slice is some(short) { slices.push(short + 1) }
+    if slice is some(short) { slices.push(shortest + short) }
   }
 
-  settings = Settings {
-    slices_per_allowance: @slices_per_allowance,
-    boost_period: @boost_period,
-    switch_cost: @switch_cost,
-  }
+  policy_of(slices, @boost_period, @switch_cost, @slices_per_allowance)
+}
 
-  Policy { slices, settings }
+// A task can be late on each of its levels, since a turn of 10us or more has a last tenth.
+pub fn SmallPolicy.dodgeable_policy(self) -> Policy { @policy(shortest: 10) }
+
+pub fn policy_of(
+  take slices: List<Span>,
+  boost_period: Span = 1000,
+  switch_cost: Time = 0,
+  slices_per_allowance: Count = 1,
+) -> Policy {
+  Policy { slices, settings: Settings { slices_per_allowance, boost_period, switch_cost } }
 }

@@ -2,7 +2,7 @@ import random
 import ./counts { Count }
 import ./model
 import ./policy { AllowanceTooLong }
-import ./samples { SmallDeadlines, SmallPolicy, SmallWorkload }
+import ./samples { SmallDeadlines, SmallPolicy, SmallWorkload, policy_of }
 import ./times { TooLong }
 
 fn events(tasks: Workload, policy: Policy) -> List<(Int, Event)> {
@@ -79,14 +79,12 @@ test "stretching every time stretches the run, and changes nothing else" (
     dodge: task.dodge.map(margin => margin * factor),
   })
 
-  long_policy = Policy {
-    slices: policy.slices.map(slice => slice * factor),
-    settings: Settings {
-      ..policy.settings,
-      boost_period: policy.settings.boost_period * factor,
-      switch_cost: policy.settings.switch_cost * factor,
-    },
-  }
+  long_policy = policy_of(
+    policy.slices.map(slice => slice * factor),
+    boost_period: small.boost_period * factor,
+    switch_cost: small.switch_cost * factor,
+    slices_per_allowance: small.slices_per_allowance,
+  )
 
   expect events(long_tasks, long_policy)
     == events(tasks, policy).map(((at, event)) => (at * factor, stretched(event, factor)))
@@ -103,10 +101,6 @@ fn stretched(event: Event, factor: Int) -> Event {
     })
     else => event
   }
-}
-
-fn policy_of(take slices: List<Span>, boost_period: Span = 1000, switch_cost: Time = 0) -> Policy {
-  Policy { slices, settings: Settings { slices_per_allowance: 1, boost_period, switch_cost } }
 }
 
 // Lists who ran, as in "a@0 10", where task a ran on level 0 for 10us.
@@ -131,8 +125,7 @@ test "an allowance that's used in pieces runs out just the same" {
 }
 
 test "a cheater dodges the end of each turn, and drops when an honest task would" {
-  var policy = policy_of([10, 20])
-  policy.settings.slices_per_allowance = 2
+  policy = policy_of([10, 20], slices_per_allowance: 2)
   expect runs("a: run 45us, dodge 1us", policy) == "a@0 9, a@0 9, a@0 1, a@0 1, a@1 19, a@1 6"
   expect runs("a: run 45us", policy) == "a@0 10, a@0 10, a@1 20, a@1 5"
 }
@@ -169,8 +162,7 @@ test "a clock or an allowance that would pass the limit is refused" {
     policy_of([10], switch_cost: each(1, 2)),
   ) fails TooLong {}
 
-  var policy = policy_of([times.max_time])
-  policy.settings.slices_per_allowance = each(2, Int.max_value())
+  policy = policy_of([times.max_time], slices_per_allowance: each(2, Int.max_value()))
   expect runs("a: run 1us", policy) fails AllowanceTooLong {}
 }
 

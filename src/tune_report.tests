@@ -1,17 +1,15 @@
-fn trial_of(slice: Int, slices_per_allowance: Int, boost_period: Int, slowdown: Int) -> Trial {
-  settings = Settings { slices_per_allowance, boost_period, switch_cost: 0 }
-  Trial {
-    policy: Policy { slices: [slice], settings },
-    score: Score { lateness: 0, slowdown },
-    missed: 0,
-  }
+import ./samples { policy_of }
+
+fn trial_of(slice: Int, slices_per_allowance: Int, slowdown: Int) -> Trial {
+  policy = policy_of([slice], boost_period: 500, slices_per_allowance: slices_per_allowance)
+  Trial { policy, score: Score { lateness: 0, slowdown }, missed: 0 }
 }
 
 test "several pairs are named, even if only the winner's rows are listed" {
-  textbook = trial_of(10_000, 12, 500, 30_000)
+  textbook = trial_of(10_000, 12, 30_000)
   tuning = Tuning {
     textbook,
-    ranking: [trial_of(90, 12, 500, 10_000), trial_of(10_000, 1, 500, 20_000), textbook],
+    ranking: [trial_of(90, 12, 10_000), trial_of(10_000, 1, 20_000), textbook],
     has_several_pairs: true,
   }
 

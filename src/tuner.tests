@@ -1,5 +1,5 @@
 import ./model
-import ./samples { SmallDeadlines, SmallPolicy, SmallWorkload }
+import ./samples { SmallDeadlines, SmallPolicy, SmallWorkload, Tick }
 
 type Tries = Int where 1 <= it <= 60
 
@@ -206,8 +206,6 @@ test "several choices are ranked together, each with the search that it would ge
     )
     .is_sorted()
 }
-
-type Tick = Int where 1 <= it <= 70
 
 // Rounds as the ticket words it, by adding ticks for as long as that gets no further away.
 fn rounded_by_hand(trial: Trial, tick: Span) -> Slices {

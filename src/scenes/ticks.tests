@@ -1,7 +1,7 @@
 // Tuning with --tick.
 import server/scenarios { CommandResult, run_command }
-import ../main { Tick, expect_same_rerun, ranking_cells, settings_text, with_tool, workload_text }
-import ../samples { SmallDeadlines, SmallPolicy, SmallWorkload }
+import ../main { expect_same_rerun, ranking_cells, settings_text, with_tool, workload_text }
+import ../samples { SmallDeadlines, SmallPolicy, SmallWorkload, Tick }
 import ../times
 
 test "the textbook table is rounded to ticks, and a half goes up" with scenarios {

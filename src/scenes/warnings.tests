@@ -1,7 +1,7 @@
 // `tune`'s warnings about the tasks that the textbook table or the stock policy suspects.
 import server/scenarios { CommandResult, run_command }
-import ../main { Tick, after_label, settings_text, with_tool, workload_text }
-import ../samples { SmallPolicy, SmallWorkload }
+import ../main { after_label, settings_text, with_tool, workload_text }
+import ../samples { SmallPolicy, SmallWorkload, Tick }
 
 fn suspects_in(output: Str) -> List<Text> {
   output.lines().filter(line => line.contains("SUSPECT")).map(line => "{line.cut(' ').0}")

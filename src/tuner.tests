@@ -35,6 +35,14 @@ fn table_count(search: Search) -> Int {
 
 const usual = Settings { slices_per_allowance: 2, boost_period: 50_000, switch_cost: 20 }
 
+const default_settings = Settings {
+  slices_per_allowance: 2,
+  boost_period: 1_000_000,
+  switch_cost: 10,
+}
+
+const default_search = Search { levels: 4, shortest: 100, longest: 200_000, tries: 1000 }
+
 fn desktop() -> Workload {
   workload.parse(
     "editor: run 300us, wait 7ms, repeat 20\nplayer: run 2ms, wait 9ms, repeat 12\nhog: run 90ms"
@@ -91,14 +99,6 @@ test "the search finds less lateness, though that costs some slowdown" {
   expect found.missed == 0 and found.score.slowdown > by_slowdown.score.slowdown
 }
 
-const default_settings = Settings {
-  slices_per_allowance: 2,
-  boost_period: 1_000_000,
-  switch_cost: 10,
-}
-
-const default_search = Search { levels: 4, shortest: 100, longest: 200_000, tries: 1000 }
-
 test "a deadline that can't always be met doesn't get its task frozen" {
   tasks = workload.parse(
     "media: run 5ms, wait 8ms, repeat 100, deadline 10ms\nhog0: run 700ms\nhog1: run 100ms"
@@ -139,8 +139,8 @@ test "tables are ranked by how late their runs are, then by slowdown, and then a
   expect tune(tasks, choices, search).ranking
     == tried
       .map(trial => (plain_harm(tasks, trial.policy), trial))
-      .sorted_by(pair => pair.0)
-      .map(pair => pair.1)
+      .sorted_by(((harm, _)) => harm)
+      .map(((_, trial)) => trial)
 }
 
 test "after the grid, the search looks around the table whose runs are least late" (
@@ -162,14 +162,14 @@ test "after the grid, the search looks around the table whose runs are least lat
 }
 
 test "more tries only add to those of a shorter search" {
-  search = Search { levels: 4, shortest: 100, longest: 200_000, tries: 120 }
+  search = Search { ..default_search, tries: 120 }
   fewer = each(1, 30, 90)
   expect explore(desktop(), usual, Search { ..search, tries: fewer })
     == explore(desktop(), usual, search)[..fewer]
 }
 
 test "the textbook table wins a tie" {
-  search = Search { levels: 4, shortest: 100, longest: 200_000, tries: 100 }
+  search = Search { ..default_search, tries: 100 }
   found = tune(workload.parse("alone: run 1s"), [usual], search)
   expect found.ranking[0] == found.textbook
   expect found.textbook.policy.slices == [10_000, 20_000, 40_000, 80_000]
@@ -207,7 +207,8 @@ test "several choices are ranked together, each with the search that it would ge
     .is_sorted()
 }
 
-// Rounds as the ticket words it, by adding ticks for as long as that gets no further away.
+// Rounds each slice to the nearest whole number of ticks, with a half going up, and to at least
+// one. It adds ticks for as long as that gets no further away.
 fn rounded_by_hand(trial: Trial, tick: Span) -> Slices {
   trial.policy.slices.map(slice => {
     var rounded = tick
@@ -245,7 +246,7 @@ test "the textbook table in ticks is the plain one, rounded" (levels: LevelCount
 }
 
 test "tables that round to the same slices use up one try" {
-  search = Search { levels: 4, shortest: 100, longest: 200_000, tries: 200, tick: 4000 }
+  search = Search { ..default_search, tries: 200, tick: 4000 }
   ranking = tune(desktop(), [usual], search).ranking
   expect ranking.size == 200 and Set.of(ranking.map(trial => trial.policy.slices)).size == 200
 }

@@ -58,7 +58,8 @@ test "runs and misses agree with the plain version's" (
 
   found = figures.measure(tasks, policy.policy())
   expect found.stopwatches.map((id, watch) => (Int(id), watch.counts())) == expected
-  expect found.missed() == expected.sum(((_, counts)) => counts.1)
+  missed = expected.sum(((_, counts)) => counts.1)
+  expect found.score().missed == if expected.is_empty() { none } else { some(missed) }
   expect found.score().lateness == lateness
 
   // The other figures are what they'd be with no deadlines.

@@ -12,12 +12,20 @@ pub type Slowdown = i128
 
 pub const no_slowdown = 10_000
 
-// Lower is better. The fields are compared in this order, so less lateness beats any slowdown.
 // Tasks can be late at the same time, so their lateness can add up to far more than the clock
-// holds.
-pub data Score { lateness: i128, slowdown: Slowdown }
+// holds. `missed` counts the late runs, and is none if no task has a deadline.
+pub data Score { lateness: i128, slowdown: Slowdown, missed: Int? }
 
-pub Score is Ordered
+// The part of a score that tables are ranked and searched by. Lower is better, and the fields are
+// compared in this order, so less lateness beats any slowdown. The count of misses is left out so
+// that it can decide nothing.
+pub data ScoreKey { lateness: i128, slowdown: Slowdown }
+
+pub ScoreKey is Ordered
+
+pub fn Score.key(self) -> ScoreKey { ScoreKey { lateness: @lateness, slowdown: @slowdown } }
+
+pub fn Score.has_misses(self) -> Bool { @lateness > 0 }
 
 pub spec fn Score.is_no_worse_than(self, other: Score) -> Bool {
   @lateness < other.lateness or (@lateness == other.lateness and @slowdown <= other.slowdown)
@@ -115,14 +123,17 @@ pub fn Figures.score(self) -> Score {
 
   // Lateness is never canceled out, so a punctual table beats any that lets a run be late.
   claim result.lateness >= 0 and (result.lateness == 0) == @meets_every_deadline()
+  claim result.has_misses() == not @meets_every_deadline()
+  claim result.missed == if @stopwatches.is_empty() { none } else { some(@missed()) }
 
   Score {
     lateness: @stopwatches.values().sum(stopwatch => i128(stopwatch.lateness)),
     slowdown: rounded_ratio(@tasks.sum(task => task.slowdown()), @tasks.size),
+    missed: if @stopwatches.is_empty() { none } else { @missed() },
   }
 }
 
-pub fn Figures.missed(self) -> Int {
+fn Figures.missed(self) -> Int {
   claim result == @stopwatches.values().sum(stopwatch => stopwatch.missed)
 
   // A count of none is never a false all-clear.

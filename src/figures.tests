@@ -37,7 +37,7 @@ test "the figures of a run that was worked out by hand" {
   expect figures.switches() == 5 and figures.elapsed() == 26
   expect figures.tasks[1].mean_response() == 5
   expect figures.tasks.map(task => task.slowdown()) == [15_294, 35_000]
-  expect figures.score() == Score { lateness: 0, slowdown: 25_147 }
+  expect figures.score() == Score { lateness: 0, slowdown: 25_147, missed: none }
 }
 
 test "a task that's alone, with free switches, isn't slowed" {
@@ -113,5 +113,12 @@ test "the figures agree with the plain version's" (workload: SmallWorkload, smal
 
 expect [14, 15, 16].map(amount => rounded_ratio(amount, 10)) == [1, 2, 2]
 
-expect Score { lateness: 1, slowdown: 90_000 } < Score { lateness: 2, slowdown: 10_000 }
-expect Score { lateness: 2, slowdown: 10_000 } < Score { lateness: 2, slowdown: 10_001 }
+fn key_of(lateness: Int, slowdown: Int, missed: Int) -> ScoreKey {
+  Score { lateness, slowdown, missed }.key()
+}
+
+test "less lateness wins, and then less slowdown, whatever the counts of misses" (a: Int, b: Int) {
+  expect key_of(1, 90_000, missed: a) < key_of(2, 10_000, missed: b)
+  expect key_of(2, 10_000, missed: a) < key_of(2, 10_001, missed: b)
+  expect key_of(2, 10_000, missed: a) == key_of(2, 10_000, missed: b)
+}

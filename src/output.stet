@@ -15,7 +15,7 @@ pub fn of_run(tasks: Workload, policy: Policy) -> Text {
   claim before figures.measure(measured, under) { measured == tasks and under == policy }
   claim before cheating.watch(watched, under) { watched == tasks and under == policy }
   claim if succeeds {
-    result.starts_with(run_report.summary(tasks, policy, figures.measure(tasks, policy)))
+    result.starts_with(run_report.summary(policy, figures.measure(tasks, policy)))
   }
 
   signs = cheating.watch(tasks, policy)
@@ -42,12 +42,7 @@ pub fn of_tuning(tasks: Workload, tuning: Tuning, top: Count) -> Text {
   best = tuning.best().policy
   signs = cheating.watch(tasks, best)
   [
-    tune_report.text(
-      tuning,
-      top,
-      run_report.has_deadlines(tasks),
-      warnings.find(tasks, tuning, signs),
-    ),
+    tune_report.text(tuning, top, warnings.find(tasks, tuning, signs)),
     run_report.text(tasks, best, figures.measure(tasks, best), signs),
   ].join("\n")
 }

@@ -9,7 +9,7 @@ import ./workload { Workload }
 
 pub fn text(tasks: Workload, policy: Policy, found: Figures, signs: [Signs]) -> Text {
   [
-    summary(tasks, policy, found),
+    summary(policy, found),
     level_table(policy, found),
     task_table(tasks, found) + deadline_table(tasks, found),
     cheating_table(tasks, signs),
@@ -27,12 +27,12 @@ pub fn queue_options_text(policy: Policy) -> Text {
     + "--boost {times.format(settings.boost_period)}"
 }
 
-pub fn summary(tasks: Workload, policy: Policy, found: Figures) -> Text {
+pub fn summary(policy: Policy, found: Figures) -> Text {
   elapsed = found.elapsed()
   computed = found.computed()
   switching = found.switches() * policy.settings.switch_cost
   switches = found.switches().with_noun("switch", "switches")
-  score = score_text(found.score(), found.missed(), has_deadlines(tasks))
+  score = score_text(found.score())
   unicode.format_table(
     [
       ["Policy", options_text(policy)],
@@ -144,12 +144,10 @@ fn numeric_table(rows: [List<Text>]) -> Text {
   }))
 }
 
-pub fn has_deadlines(tasks: Workload) -> Bool { tasks.any(task => task.deadline is not none) }
-
-pub fn score_text(score: Score, missed: Int, shows_misses: Bool) -> Text {
+pub fn score_text(score: Score) -> Text {
   slowdown = slowdown_text(score.slowdown)
-  if not shows_misses { return slowdown }
-  if missed == 0 { return "0 missed, {slowdown}" }
+  missed = score.missed else return slowdown
+  if not score.has_misses() { return "{missed} missed, {slowdown}" }
   "{missed} missed by {times.format_total(score.lateness)}, {slowdown}"
 }
 

@@ -9,10 +9,10 @@ import ./times
 import ./tuner { Trial, Tuning }
 import ./warnings { Warnings }
 
-pub fn text(tuning: Tuning, top: Count, shows_misses: Bool, warned: Warnings) -> Text {
+pub fn text(tuning: Tuning, top: Count, warned: Warnings) -> Text {
   [
     headline(tuning),
-    ranking_table(tuning, top, shows_misses) + warnings_text(warned),
+    ranking_table(tuning, top) + warnings_text(warned),
     "To get these figures again, give `mlfq run` this workload and the policy's options.\n",
   ].join("\n")
 }
@@ -26,7 +26,7 @@ pub fn headline(tuning: Tuning) -> Text {
       + ".\n"
       + lateness_notice(tuning.ranking[0].score)
 
-  Trial { policy, score, .. } = tuning.best()
+  Trial { policy, score } = tuning.best()
   tables = tuning.ranking.size.with_noun("table", "tables")
   slices = times.format_list(policy.slices)
   pair = if tuning.has_several_pairs { pair_text(policy.settings) } else { "" }
@@ -37,13 +37,13 @@ fn pair_text(settings: Settings) -> Text {
   " with allowance {settings.slices_per_allowance} and boost {times.format(settings.boost_period)}"
 }
 
-// No table has less lateness than the best one, and any lateness is a miss.
+// No table has less lateness than the best one, so if that misses a run, they all do.
 fn lateness_notice(best: Score) -> Str {
-  if best.lateness > 0 { "No table that was tried meets every deadline.\n" } else { "" }
+  if best.has_misses() { "No table that was tried meets every deadline.\n" } else { "" }
 }
 
 // Lists the first `top` trials, and the textbook one.
-fn ranking_table(tuning: Tuning, top: Count, shows_misses: Bool) -> Text {
+fn ranking_table(tuning: Tuning, top: Count) -> Text {
   var headings: List<Text> = ["Rank", "Score"]
   if tuning.has_several_pairs { headings += ["Allowance", "Boost"] }
 
@@ -51,7 +51,7 @@ fn ranking_table(tuning: Tuning, top: Count, shows_misses: Bool) -> Text {
   for at, trial in tuning.ranking {
     if at >= top and trial != tuning.textbook { continue }
     Policy { slices, settings } = trial.policy
-    var row: List<Text> = ["{at + 1}", score_text(trial.score, trial.missed, shows_misses)]
+    var row: List<Text> = ["{at + 1}", score_text(trial.score)]
     if tuning.has_several_pairs {
       row += ["{settings.slices_per_allowance}", times.format(settings.boost_period)]
     }

@@ -9,7 +9,7 @@
 // printed, and tables that would round to the same slices are one table.
 import parallel
 import ./counts { Count }
-import ./figures { Score }
+import ./figures { Score, ScoreKey }
 import ./ladder { rungs_per_doubling }
 import ./policy { AllowanceTooLong, Choices, Policy, Settings, Slices }
 import ./queues { max_levels }
@@ -22,9 +22,7 @@ pub type LevelCount = Int where 1 <= it <= max_levels
 pub data Search { levels: LevelCount, shortest: Span, longest: Span, tries: Count, tick: Span = 1 }
   where shortest <= longest
 
-// The count of missed runs is only shown. It's kept out of the score so that it can decide nothing,
-// either in the ranking or in the search.
-pub data Trial { policy: Policy, score: Score, missed: Int }
+pub data Trial { policy: Policy, score: Score }
 
 // `ranking` has every table that was tried, with the best first. `textbook` has the same settings
 // as the best.
@@ -80,7 +78,7 @@ pub fn tune(tasks: Workload, choices: Choices, search: Search) -> Tuning {
   // There's no other way for a table to be tried.
   claim never uses simulation.run except [try_tables]
 
-  // Running a ranked table again gives its score and its misses.
+  // Running a ranked table again gives its score, with its count of misses.
   claim if succeeds {
     every trial in result.ranking {
       is_repeatable(tasks, trial) and choices.has(trial.policy.settings)
@@ -140,10 +138,10 @@ fn ranked(take tried: List<Trial>) -> List<Trial> {
   claim is_permutation(result, old tried)
   claim every trial in old tried { result.has(trial) }
   claim every trial in result { (old tried).has(trial) }
-  claim every trial in old tried { result[0].score <= trial.score }
-  claim every at in 1..result.size { result[at - 1].score <= result[at].score }
+  claim every trial in old tried { result[0].score.key() <= trial.score.key() }
+  claim every at in 1..result.size { result[at - 1].score.key() <= result[at].score.key() }
 
-  tried.sort_by(trial => trial.score)
+  tried.sort_by(trial => trial.score.key())
   tried
 }
 
@@ -186,7 +184,7 @@ fn explore(tasks: Workload, settings: Settings, search: Search) -> List<Trial> {
     }
 
     trials = try_tables(tasks, settings, batch.map(table => slices_of(table, rungs)))
-    for at, trial in trials { leads.add(batch[at], trial.score) }
+    for at, trial in trials { leads.add(batch[at], trial.score.key()) }
     tried.append(trials)
     if tried.size == search.tries { return tried }
     most_promising = leads.take_best() else return tried
@@ -207,9 +205,9 @@ fn slices_of(table: Table, rungs: [Int]) -> List<Span> {
 // The tables whose neighbors haven't been tried. One that repeats an earlier score usually differs
 // only in a slice that no task uses up. It goes behind all those that don't, or the search would
 // spend its tries on a flat stretch.
-type Leads { heap: Heap<(Bool, Score, Table)> = Heap(), scores: Set<Score> = Set() }
+type Leads { heap: Heap<(Bool, ScoreKey, Table)> = Heap(), scores: Set<ScoreKey> = Set() }
 
-fn Leads.add(edit self, take table: Table, score: Score) {
+fn Leads.add(edit self, take table: Table, score: ScoreKey) {
   @heap.push((@scores.has(score), score, table), (a, b) => a < b)
   @scores.add(score)
 }
@@ -233,16 +231,13 @@ fn try_tables(tasks: Workload, settings: Settings, tables: [List<Span>]) -> List
 
 fn try_table(tasks: Workload, settings: Settings, slices: Slices) -> Trial {
   policy = Policy { slices, settings }
-  found = figures.measure(tasks, policy)
-  Trial { policy, score: found.score(), missed: found.missed() }
+  Trial { policy, score: figures.measure(tasks, policy).score() }
 }
 
-// Whether running the trial's policy again gives its score and its misses. It doesn't call
+// Whether running the trial's policy again gives its score. It doesn't call
 // `try_table`, or a slip there would be in the claim too.
 spec fn is_repeatable(tasks: Workload, trial: Trial) -> Bool {
-  figures.measure(tasks, trial.policy) returns again
-    and again.score() == trial.score
-    and again.missed() == trial.missed
+  figures.measure(tasks, trial.policy) returns again and again.score() == trial.score
 }
 
 pub spec fn Trial.is_in_ticks(self, tick: Span) -> Bool {

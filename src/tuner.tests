@@ -16,10 +16,9 @@ test "the recommended table has the best score, and every score can be repeated"
   expect ranking.size == min(tries, table_count(search))
   expect Set.of(ranking.map(trial => trial.policy.slices)).size == ranking.size
   for trial in ranking {
-    expect ranking[0].score <= trial.score
+    expect ranking[0].score.key() <= trial.score.key()
     expect trial.policy.settings == settings
     expect figures.measure(tasks, trial.policy).score() == trial.score
-    expect figures.measure(tasks, trial.policy).missed() == trial.missed
     expect trial.policy.slices.size == search.levels and trial.policy.slices.is_sorted()
     expect trial.policy.slices.all(slice => search.shortest <= slice <= search.longest)
   }
@@ -69,7 +68,7 @@ test "a search of more than the default number of tries ranks every table that t
       for bottom in middle..rungs.size {
         slices: Slices = [rungs[top], rungs[middle], rungs[bottom]]
         score = figures.measure(tasks, Policy { slices, settings: usual }).score()
-        all.push(Trial { policy: Policy { slices, settings: usual }, score, missed: 0 })
+        all.push(Trial { policy: Policy { slices, settings: usual }, score })
       }
     }
   }
@@ -77,7 +76,7 @@ test "a search of more than the default number of tries ranks every table that t
   ranking =
     tune(tasks, [usual], Search { levels: 3, shortest: 1, longest: 40, tries: 5000 }).ranking
   expect ranking.size == 2024 and ranking.sorted_by(trial => trial.policy.slices) == all
-  expect ranking.map(trial => trial.score) == all.map(trial => trial.score).sorted()
+  expect ranking.map(trial => trial.score.key()) == all.map(trial => trial.score.key()).sorted()
 }
 
 // This workload has wide flat stretches, where the bottom slice makes no difference.
@@ -86,7 +85,7 @@ test "the default number of tries comes within 1% of trying all 6,545 tables" {
   found = tune(desktop(), [usual], search)
   best = tune(desktop(), [usual], Search { ..search, tries: table_count(search) }).ranking[0]
   expect found.ranking[0].score.slowdown * 100 <= best.score.slowdown * 101
-  expect found.ranking[0].score < found.textbook.score
+  expect found.ranking[0].score.key() < found.textbook.score.key()
 }
 
 test "the search finds less lateness, though that costs some slowdown" {
@@ -95,8 +94,8 @@ test "the search finds less lateness, though that costs some slowdown" {
   search = Search { levels: 3, shortest: 500, longest: 20_000, tries: 300 }
   found = tune(tasks, [usual], search).ranking[0]
   by_slowdown = tune(desktop(), [usual], search).ranking[0]
-  expect figures.measure(tasks, by_slowdown.policy).missed() > 0
-  expect found.missed == 0 and found.score.slowdown > by_slowdown.score.slowdown
+  expect figures.measure(tasks, by_slowdown.policy).score().missed is some(missed) and missed > 0
+  expect found.score.missed == 0 and found.score.slowdown > by_slowdown.score.slowdown
 }
 
 test "a deadline that can't always be met doesn't get its task frozen" {
@@ -189,7 +188,7 @@ test "several choices are ranked together, each with the search that it would ge
   for settings in choices {
     alone = tune(tasks, [settings], search)
     expect together.ranking.filter(trial => trial.policy.settings == settings) == alone.ranking
-    expect together.ranking[0].score <= alone.ranking[0].score
+    expect together.ranking[0].score.key() <= alone.ranking[0].score.key()
     if together.ranking[0].policy.settings == settings {
       expect together.textbook == alone.textbook
     }

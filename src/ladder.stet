@@ -1,5 +1,6 @@
 // The slice lengths that the tuner chooses from. They're round numbers, about 12% apart, because
-// what matters about a slice is its ratio to other times.
+// what matters about a slice is its ratio to other times. A ladder lists them in increasing order,
+// and a rung is a position on it.
 import ./times { Span }
 
 // These are the R20 preferred numbers, so going up six rungs about doubles a slice.
@@ -11,18 +12,18 @@ pub const rungs_per_doubling = 6
 pub fn between(shortest: Span, longest: Span) -> List<Span> {
   require shortest <= longest
 
-  var rungs: List<Span> = [shortest], scale = i128(1)
+  var lengths: List<Span> = [shortest], scale = i128(1)
   while scale < longest {
     for tenths in decade {
       length = scale * tenths / 10
-      if rungs[rungs.size - 1] < length < longest { rungs.push(Int(length)) }
+      if lengths[lengths.size - 1] < length < longest { lengths.push(Int(length)) }
     }
 
     scale *= 10
   }
 
-  if shortest < longest { rungs.push(longest) }
-  rungs
+  if shortest < longest { lengths.push(longest) }
+  lengths
 }
 
 // Whether a kernel that counts in these ticks can be given a slice of this length.
@@ -30,11 +31,11 @@ pub spec fn is_whole_ticks(length: Int, tick: Span) -> Bool {
   length >= tick and length % tick == 0
 }
 
-// Rounds each rung to ticks. Those that come out the same become one.
-pub fn in_ticks(rungs: [Span], tick: Span) -> List<Int> {
-  claim every rung in result { is_whole_ticks(rung, tick) }
+// Rounds each length to ticks. Those that come out the same become one.
+pub fn in_ticks(lengths: [Span], tick: Span) -> List<Int> {
+  claim every length in result { is_whole_ticks(length, tick) }
 
-  var rounded = rungs.map(length => round_to_ticks(length, tick))
+  var rounded = lengths.map(length => round_to_ticks(length, tick))
   rounded.dedup()
   rounded
 }
@@ -65,9 +66,9 @@ expect round_to_ticks(1 << 60, (1 << 59) + 1) == (1 << 60) + 2
 expect in_ticks(between(100, 2500), 1000) == [1000, 2000, 3000]
 
 test "a ladder rises from one end to the other" (a: Span, b: Span) {
-  rungs = between(min(a, b), max(a, b))
-  expect rungs.first() == min(a, b) and rungs.last() == max(a, b)
-  for at in 1..rungs.size { expect rungs[at - 1] < rungs[at] }
+  lengths = between(min(a, b), max(a, b))
+  expect lengths.first() == min(a, b) and lengths.last() == max(a, b)
+  for at in 1..lengths.size { expect lengths[at - 1] < lengths[at] }
 }
 
 test "a ladder still rises in ticks, and ticks of 1us leave it alone" (
@@ -75,9 +76,9 @@ test "a ladder still rises in ticks, and ticks of 1us leave it alone" (
   b: Span,
   tick: Span,
 ) {
-  rungs = between(min(a, b), max(a, b))
-  expect in_ticks(rungs, 1) == rungs
+  lengths = between(min(a, b), max(a, b))
+  expect in_ticks(lengths, 1) == lengths
 
-  rounded = in_ticks(rungs, tick)
+  rounded = in_ticks(lengths, tick)
   for at in 1..rounded.size { expect rounded[at - 1] < rounded[at] }
 }

@@ -96,7 +96,7 @@ pub fn tune(tasks: Workload, choices: Choices, search: Search) -> Tuning {
       and every trial in result.ranking { trial.is_in_ticks(search.tick) }
   }
 
-  var tried = List<Trial>(), textbooks = List<Trial>()
+  var tried = List<Trial>()
   for at, settings in choices {
     // `tried` holds just what the searches so far have tried. The prover can find the first three
     // of these by itself, but only with a long search.
@@ -117,19 +117,18 @@ pub fn tune(tasks: Workload, choices: Choices, search: Search) -> Tuning {
       every trial in trials { tried.has(trial) }
     }
 
-    trials = explore(tasks, settings, search)
-    textbooks.push(trials[0])
-    tried.append(trials)
+    tried.append(explore(tasks, settings, search))
   }
 
   ranking = ranked(tried)
-  best = ranking[0].policy.settings
-  found = textbooks.first_where(trial => trial.policy.settings == best)
-  Tuning {
-    textbook: found else panic("every search begins with the textbook table"),
-    ranking,
-    has_several_pairs: choices.size > 1,
-  }
+  textbook = textbook_trial(ranking, ranking[0].policy.settings, search)
+  Tuning { textbook, ranking, has_several_pairs: choices.size > 1 }
+}
+
+fn textbook_trial(trials: [Trial], settings: Settings, search: Search) -> Trial {
+  slices = textbook_slices(ladder.between(search.shortest, search.longest), search)
+  trials.first_where(trial => trial.policy.settings == settings and trial.policy.slices == slices)
+    else panic("every search tries the textbook table")
 }
 
 // Of tables with the same score, the one that was tried first stays first.
@@ -145,8 +144,8 @@ fn ranked(take tried: List<Trial>) -> List<Trial> {
   tried
 }
 
-// Returns the trials in the order that they were chosen. There are fewer than `search.tries` only
-// if every table has been tried.
+// Returns the trials in the order that they were chosen. The textbook table is the first, so it's
+// always tried. There are fewer than `search.tries` only if every table has been tried.
 fn explore(tasks: Workload, settings: Settings, search: Search) -> List<Trial> {
   claim if succeeds {
     every try_tables(_, _, _) returned trials {
@@ -164,10 +163,11 @@ fn explore(tasks: Workload, settings: Settings, search: Search) -> List<Trial> {
     every trial in result { trial.is_in_ticks(search.tick) }
   }
 
-  lengths = ladder.between(search.shortest, search.longest)
-  rungs = ladder.in_ticks(lengths, search.tick)
+  unrounded = ladder.between(search.shortest, search.longest)
+  lengths = ladder.in_ticks(unrounded, search.tick)
+  textbook = table_of(textbook_slices(unrounded, search), lengths)
   var tried = List<Trial>(), seen = Set<Table>(), leads = Leads {}
-  var proposed = [textbook(lengths, rungs, search)] + grid(rungs.size, search.levels)
+  var proposed = [textbook] + grid(lengths.size, search.levels)
   loop {
     invariant every try_tables(_, _, _) returned trials {
       every trial in trials { tried.has(trial) }
@@ -183,36 +183,45 @@ fn explore(tasks: Workload, settings: Settings, search: Search) -> List<Trial> {
       }
     }
 
-    trials = try_tables(tasks, settings, batch.map(table => slices_of(table, rungs)))
+    trials = try_tables(tasks, settings, batch.map(table => slices_of(table, lengths)))
     for at, trial in trials { leads.add(batch[at], trial.score.key()) }
     tried.append(trials)
     if tried.size == search.tries { return tried }
     most_promising = leads.take_best() else return tried
-    proposed = neighbors(most_promising, rungs.size)
+    proposed = neighbors(most_promising, lengths.size)
   }
 }
 
-// A rung that was rounded up past the clock's limit only stops a search that tries it. An allowance
-// is at least a slice, so that would be too long as well.
-fn slices_of(table: Table, rungs: [Int]) -> List<Span> {
+// A length that was rounded up past the clock's limit only stops a search that tries it. An
+// allowance is at least a slice, so that would be too long as well.
+fn slices_of(table: Table, lengths: [Int]) -> List<Span> {
   claim if succeeds {
-    every slice in result { rungs.has(slice) }
+    every slice in result { lengths.has(slice) }
   }
 
-  table.map(rung => Span.of(rungs[rung]) else fail AllowanceTooLong {})
+  table.map(rung => Span.of(lengths[rung]) else fail AllowanceTooLong {})
 }
 
-// The tables whose neighbors haven't been tried. One that repeats an earlier score usually differs
-// only in a slice that no task uses up. It goes behind all those that don't, or the search would
-// spend its tries on a flat stretch.
-type Leads { heap: Heap<(Bool, ScoreKey, Table)> = Heap(), scores: Set<ScoreKey> = Set() }
+fn table_of(slices: [Int], lengths: [Int]) -> Table {
+  slices.map(slice => lengths.find(slice) else panic("each slice is on the ladder"))
+}
+
+// The tables whose neighbors haven't been tried, and every score so far.
+type Leads { heap: Heap<Lead> = Heap(), scores: Set<ScoreKey> = Set() }
+
+// The fields are compared in this order. A table that repeats an earlier score usually differs only
+// in a slice that no task uses up. It goes behind all those that don't, or the search would spend
+// its tries on a flat stretch.
+data Lead { repeats_a_score: Bool, score: ScoreKey, table: Table }
+
+Lead is Ordered
 
 fn Leads.add(edit self, take table: Table, score: ScoreKey) {
-  @heap.push((@scores.has(score), score, table), (a, b) => a < b)
+  @heap.push(Lead { repeats_a_score: @scores.has(score), score, table }, (a, b) => a < b)
   @scores.add(score)
 }
 
-fn Leads.take_best(edit self) -> Table? { (try @heap.pop((a, b) => a < b)).2 }
+fn Leads.take_best(edit self) -> Table? { (try @heap.pop((a, b) => a < b)).table }
 
 fn try_tables(tasks: Workload, settings: Settings, tables: [List<Span>]) -> List<Trial> {
   // There's one trial for each table.
@@ -245,12 +254,12 @@ pub spec fn Trial.is_in_ticks(self, tick: Span) -> Bool {
 }
 
 // Starts at the first length from 10ms up, and about doubles at each level until the lengths end.
-// It counts along the lengths before they're rounded, and gives the rung that each one rounds to.
-fn textbook(lengths: [Span], rungs: [Int], search: Search) -> Table {
-  top = lengths.partition_point(slice => slice < textbook_top_slice)
+// It counts rungs on the ladder as it is without ticks, and then rounds each length that it finds.
+fn textbook_slices(unrounded: [Span], search: Search) -> List<Int> {
+  top = unrounded.partition_point(length => length < textbook_top_slice)
   List.filled_by(search.levels, level => {
-    length = lengths[min(top + level * rungs_per_doubling, lengths.size - 1)]
-    rungs.find(ladder.round_to_ticks(length, search.tick)) else panic("each length has a rung")
+    rung = min(top + level * rungs_per_doubling, unrounded.size - 1)
+    ladder.round_to_ticks(unrounded[rung], search.tick)
   })
 }
 

@@ -61,12 +61,12 @@ test "with tries to spare, it tries every table once and stops" {
 
 test "a search of more than the default number of tries ranks every table that there is" {
   tasks = workload.parse("a: run 90us\nb: run 7us, wait 20us, repeat 5\nc: run 40us, dodge 1us")
-  rungs = ladder.between(1, 40)
+  lengths = ladder.between(1, 40)
   var all = List<Trial>()
-  for top in 0..rungs.size {
-    for middle in top..rungs.size {
-      for bottom in middle..rungs.size {
-        slices: Slices = [rungs[top], rungs[middle], rungs[bottom]]
+  for top in 0..lengths.size {
+    for middle in top..lengths.size {
+      for bottom in middle..lengths.size {
+        slices: Slices = [lengths[top], lengths[middle], lengths[bottom]]
         score = figures.measure(tasks, Policy { slices, settings: usual }).score()
         all.push(Trial { policy: Policy { slices, settings: usual }, score })
       }
@@ -149,14 +149,14 @@ test "after the grid, the search looks around the table whose runs are least lat
 ) {
   tasks = small.tasks_with(deadlines)
   search = Search { levels: 1, shortest: 1, longest: 60, tries: 9 + moves.size }
-  rungs = ladder.in_ticks(ladder.between(search.shortest, search.longest), 1)
+  lengths = ladder.in_ticks(ladder.between(search.shortest, search.longest), 1)
   tried = explore(tasks, policy.policy().settings, search).map(trial => trial.policy)
 
   // On one level the grid has nine tables, and here the textbook table is one of them.
   best = tried[..9].min_by(start => plain_harm(tasks, start)) else panic("there's a grid")
-  rung = rungs.find(best.slices[0]) else panic("a slice is on the ladder")
-  for table in neighbors([rung], rungs.size) {
-    expect tried.has(Policy { ..best, slices: slices_of(table, rungs) })
+  rung = lengths.find(best.slices[0]) else panic("a slice is on the ladder")
+  for table in neighbors([rung], lengths.size) {
+    expect tried.has(Policy { ..best, slices: slices_of(table, lengths) })
   }
 }
 
@@ -165,6 +165,11 @@ test "more tries only add to those of a shorter search" {
   fewer = each(1, 30, 90)
   expect explore(desktop(), usual, Search { ..search, tries: fewer })
     == explore(desktop(), usual, search)[..fewer]
+}
+
+test "a search begins with the textbook table, however few its tries" (tries: Tries) {
+  tried = explore(desktop(), usual, Search { ..default_search, tries })
+  expect tried[0].policy.slices == [10_000, 20_000, 40_000, 80_000]
 }
 
 test "the textbook table wins a tie" {

@@ -77,7 +77,7 @@ spec fn Books.allow(self, at: Int, event: Event) -> Bool {
     :yielded(task, _) => @has_just_run(at, task) and @records[task].owed > 0
     :finished(task) => @has_just_run(at, task) and @records[task].owed == 0
     :boosted =>
-      at >= @next_boost() and at % @policy.settings.boost_period == 0 and @is_never_idle_before(at)
+      at >= @next_boost() and at % @policy.pair.boost_period == 0 and @is_never_idle_before(at)
   }
 }
 
@@ -139,7 +139,7 @@ spec fn Books.after(self, at: Int, event: Event) -> Books {
       ..@with_record(task, record => Record { ..record, state: :ready }),
       free_at: max(@free_at, at),
     }
-    :switched(task) => Books { ..self, last_task: task, free_at: at + @policy.settings.switch_cost }
+    :switched(task) => Books { ..self, last_task: task, free_at: at + @policy.switch_cost }
     :ran(task, _, time) => Books {
       ..@with_record(task, record => Record {
         ..record,
@@ -166,7 +166,7 @@ spec fn Books.with_record(self, task: TaskId, change: fn(Record) -> Record) -> B
   Books { ..self, records: @records.with_item_at(task, change(record)) }
 }
 
-pub spec fn Books.next_boost(self) -> Int { @last_boost + @policy.settings.boost_period }
+pub spec fn Books.next_boost(self) -> Int { @last_boost + @policy.pair.boost_period }
 
 pub spec fn Books.are_levels_earned(self) -> Bool {
   every record in @records { @is_earned(record.level, record.used) }
@@ -182,8 +182,7 @@ spec fn Books.is_earned(self, level: Int, used: Int) -> Bool {
 
 pub spec fn allowances_above(policy: Policy, level: Int) -> Int {
   if not 0 < level <= policy.slices.size { return 0 }
-  allowances_above(policy, level - 1)
-    + policy.slices[level - 1] * policy.settings.slices_per_allowance
+  allowances_above(policy, level - 1) + policy.slices[level - 1] * policy.pair.slices_per_allowance
 }
 
 spec fn asked_for(task: Task) -> Int { task.repeat * task.bursts.sum(burst => burst.run) }

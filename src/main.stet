@@ -37,26 +37,27 @@ fn print_timeline(tasks: Workload, policy: Policy) {
 }
 
 fn execute(given: Options) {
-  // `run` prints the report of the given table, under the given settings.
+  // `run` prints the report of the given table, under the given options.
   claim before io.write_stdout(text) {
     if given.command is :run(_, run) {
       any load(_) returned tasks {
         text
           == output.of_run(tasks, Policy {
             slices: run.slices.slices,
-            settings: given.choices()[0],
+            pair: given.pairs()[0],
+            switch_cost: given.switch_cost.micros,
           }).bytes
       }
     }
   }
 
-  // `tune` scores tables under the given settings, and ends with the same report of the winner.
+  // `tune` scores tables under the given options, and ends with the same report of the winner.
   claim before io.write_stdout(text) {
     if given.command is :tune(_, tune) {
-      any tuner.tune(tasks, choices, search) returned tuning {
+      any tuner.tune(tasks, pairs, search) returned tuning {
         (any load(_) returned loaded { loaded == tasks })
-          and choices == given.choices()
-          and search == tune.search()
+          and pairs == given.pairs()
+          and search == tune.search(given.switch_cost)
           and text == output.of_tuning(tasks, tuning, tune.top).bytes
           and text.ends_with(output.of_run(tasks, tuning.ranking[0].policy))
       }
@@ -65,7 +66,7 @@ fn execute(given: Options) {
 
   // The winner's switch cost, which the stock policy is judged with too, is the given one.
   claim every tuner.tune(_, _, _) returned tuning {
-    tuning.ranking[0].policy.settings.switch_cost == given.switch_cost.micros
+    tuning.ranking[0].policy.switch_cost == given.switch_cost.micros
   }
 
   // Every table in that report is in whole ticks of --tick.
@@ -84,7 +85,12 @@ fn execute(given: Options) {
 
   match given.command {
     :run(file, run) => {
-      policy = Policy { slices: run.slices.slices, settings: given.choices()[0] }
+      policy = Policy {
+        slices: run.slices.slices,
+        pair: given.pairs()[0],
+        switch_cost: given.switch_cost.micros,
+      }
+
       tasks = load(file)
 
       // This comes first, so that a run that fails prints nothing.
@@ -94,7 +100,7 @@ fn execute(given: Options) {
     }
     :tune(file, tune) => {
       tasks = load(file)
-      tuning = tuner.tune(tasks, given.choices(), tune.search())
+      tuning = tuner.tune(tasks, given.pairs(), tune.search(given.switch_cost))
       io.write_stdout(output.of_tuning(tasks, tuning, tune.top))
     }
   }

@@ -36,13 +36,13 @@ pub fn events(tasks: [Task], policy: Policy) -> List<(Int, Event)> {
 
   var now = 0, last: TaskId? = none, switching_until = 0
   while model.tasks.any(task => not task.bursts.is_empty()) {
-    if now > 0 and now % policy.settings.boost_period == 0 { model.boost(now) }
+    if now > 0 and now % policy.pair.boost_period == 0 { model.boost(now) }
     model.wake(now)
     if now >= switching_until and model.first_in_line() is some(id) {
       if last != id {
         model.events.push((now, :switched(id)))
         last = id
-        switching_until = now + policy.settings.switch_cost
+        switching_until = now + policy.switch_cost
       }
 
       if now >= switching_until { model.tick(now, id) }
@@ -86,7 +86,7 @@ fn Model.wake(edit self, now: Int) {
 fn Model.tick(edit self, now: Int, id: TaskId) {
   var task = @tasks[id]
   slice = @policy.slices[task.level]
-  allowance = slice * @policy.settings.slices_per_allowance
+  allowance = slice * @policy.pair.slices_per_allowance
   @events.push((now, :ran(id, task.level, 1)))
   task.used += 1
   task.turn += 1

@@ -1,7 +1,7 @@
 // The command line. The comments on these types' fields and cases are its help.
 import cli
 import ./counts { Count }
-import ./policy { Choices, Settings, Slices }
+import ./policy { Pair, Pairs, Slices }
 import ./times { Span, Time }
 import ./tuner { LevelCount, Search }
 
@@ -56,31 +56,30 @@ pub Tune is cli.Cli {
 
 // Pairs each allowance with each boost. A repeated value counts once, in its first place. For `run`
 // there's just one pair.
-pub fn Options.choices(self) -> Choices {
-  claim every settings: Settings {
-    result.has(settings)
-      == (@allowance.counts.has(settings.slices_per_allowance)
-        and @boost.periods.has(settings.boost_period)
-        and settings.switch_cost == @switch_cost.micros)
+pub fn Options.pairs(self) -> Pairs {
+  claim every pair: Pair {
+    result.has(pair)
+      == (@allowance.counts.has(pair.slices_per_allowance)
+        and @boost.periods.has(pair.boost_period))
   }
 
   periods = Set.of(@boost.periods).keys()
   Set.of(@allowance.counts)
     .keys()
-    .flat_map(slices_per_allowance => periods.map(boost_period => Settings {
+    .flat_map(slices_per_allowance => periods.map(boost_period => Pair {
       slices_per_allowance,
       boost_period,
-      switch_cost: @switch_cost.micros,
     }))
 }
 
-pub fn Tune.search(self) -> Search {
+pub fn Tune.search(self, switch_cost: Cost) -> Search {
   Search {
     levels: @levels,
     shortest: @shortest.micros,
     longest: @longest.micros,
     tries: @tries,
     tick: @tick.micros,
+    switch_cost: switch_cost.micros,
   }
 }
 

@@ -18,19 +18,19 @@ pub fn text(tasks: Workload, policy: Policy, found: Figures, signs: [Signs]) -> 
 
 // Returns the options with which `run` uses exactly this policy.
 fn options_text(policy: Policy) -> Text {
-  "{queue_options_text(policy)} --switch-cost {times.format(policy.settings.switch_cost)}"
+  "{queue_options_text(policy)} --switch-cost {times.format(policy.switch_cost)}"
 }
 
 pub fn queue_options_text(policy: Policy) -> Text {
-  settings = policy.settings
-  "--slices {times.format_list(policy.slices)} --allowance {settings.slices_per_allowance} "
-    + "--boost {times.format(settings.boost_period)}"
+  pair = policy.pair
+  "--slices {times.format_list(policy.slices)} --allowance {pair.slices_per_allowance} "
+    + "--boost {times.format(pair.boost_period)}"
 }
 
 pub fn summary(policy: Policy, found: Figures) -> Text {
   elapsed = found.elapsed()
   computed = found.computed()
-  switching = found.switches() * policy.settings.switch_cost
+  switching = found.switches() * policy.switch_cost
   switches = found.switches().with_noun("switch", "switches")
   score = score_text(found.score())
   unicode.format_table(

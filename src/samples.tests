@@ -1,7 +1,7 @@
 // Workloads and policies for tests. The generated ones have times so short that bursts, turns,
 // switches and boosts often end at the same moment.
 import ./counts { Count }
-import ./policy { Policy, Settings }
+import ./policy { Pair, Policy }
 import ./times { Span, Time }
 import ./workload { Burst, Task, Workload }
 
@@ -78,5 +78,5 @@ pub fn policy_of(
   switch_cost: Time = 0,
   slices_per_allowance: Count = 1,
 ) -> Policy {
-  Policy { slices, settings: Settings { slices_per_allowance, boost_period, switch_cost } }
+  Policy { slices, pair: Pair { slices_per_allowance, boost_period }, switch_cost }
 }

@@ -6,7 +6,7 @@ part soundness
 
 import ./accounts { Account, Ledger, Limits, Outcome }
 import ./audit { Audit, allowances_above }
-import ./policy { Policy, Settings }
+import ./policy { Policy }
 import ./queues { Level, Queues, TaskId }
 import ./times { Span, Time }
 import ./workload { Burst, Task, Workload }
@@ -33,7 +33,8 @@ data Sleeper { wakes_at: Time, task: TaskId }
 type Machine {
   tasks: [Task],
   levels: List<Limits>,
-  settings: Settings,
+  boost_period: Span,
+  switch_cost: Time,
   progress: List<Progress>,
   ledger: Ledger,
   queues: Queues,
@@ -88,7 +89,8 @@ fn Machine.new(tasks: [Task], policy: Policy) -> Machine {
   Machine {
     tasks,
     levels: policy.levels(),
-    settings: policy.settings,
+    boost_period: policy.pair.boost_period,
+    switch_cost: policy.switch_cost,
     progress: tasks.map(task => Progress {
       burst: 0,
       run_left: task.bursts[0].run,
@@ -98,7 +100,7 @@ fn Machine.new(tasks: [Task], policy: Policy) -> Machine {
     queues: Queues.new(tasks.size),
     sleepers: Heap.of(arrivals, wakes_first),
     audit: Audit.new(tasks, policy),
-    next_boost: policy.settings.boost_period,
+    next_boost: policy.pair.boost_period,
   }
 }
 
@@ -165,8 +167,8 @@ fn Machine.boost_if_due<E>(edit self, moment: Time, observe: fn(Time, Event) fai
 
   @queues.merge_into_top()
   @ledger.boost()
-  latest = moment - moment % @settings.boost_period
-  @next_boost = latest + @settings.boost_period
+  latest = moment - moment % @boost_period
+  @next_boost = latest + @boost_period
   @audit.report(latest, :boosted, observe)
 }
 
@@ -177,7 +179,7 @@ fn Machine.switch_to<E>(edit self, task: TaskId, observe: fn(Time, Event) fails 
 
   proof sleep_lasts_until(self, @now + 1)
   @audit.report(@now, :switched(task), observe)
-  @now = times.add(@now, @settings.switch_cost)
+  @now = times.add(@now, @switch_cost)
   @last_task = task
 }
 

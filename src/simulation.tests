@@ -206,13 +206,13 @@ test "a task's level depends only on what it has used since the last boost" (
 ) {
   tasks = workload.tasks()
   policy = small.policy()
-  period = policy.settings.boost_period
+  period = policy.pair.boost_period
   var history = List<(TaskId, Int, Int)>()
   for (at, event) in events(tasks, policy) {
     :ran(task, level, time) = event else continue
     expect at / period == (at + time - 1) / period
     used = history.filter(ran => ran.0 == task and ran.1 / period == at / period).sum(ran => ran.2)
-    allowances = policy.slices.map(slice => slice * policy.settings.slices_per_allowance)
+    allowances = policy.slices.map(slice => slice * policy.pair.slices_per_allowance)
     expect used >= allowances[..level].sum()
     expect level == allowances.size - 1 or used + time <= allowances[..level + 1].sum()
     history.push((task, at, time))
@@ -246,8 +246,8 @@ test "every task gets exactly its time, and none starves" (
   policy = small.policy()
 
   // After the next boost, each of the others can have one turn at the top before this task does.
-  longest_turn = policy.settings.switch_cost + policy.slices[0]
-  longest_delay = policy.settings.boost_period + tasks.size * longest_turn
+  longest_turn = policy.switch_cost + policy.slices[0]
+  longest_delay = policy.pair.boost_period + tasks.size * longest_turn
 
   var given = List.filled(tasks.size, 0), ready_since = List.filled(tasks.size, 0)
   for (at, event) in events(tasks, policy) {

@@ -3,7 +3,7 @@
 import unicode
 import ./counts { Count }
 import ./figures { Score }
-import ./policy { Policy, Settings }
+import ./policy { Pair, Policy }
 import ./run_report { queue_options_text, score_text }
 import ./times
 import ./tuner { Trial, Tuning }
@@ -22,19 +22,19 @@ pub fn headline(tuning: Tuning) -> Text {
   claim result
     == "Tried {tuning.ranking.size.with_noun("table", "tables")}, and recommend "
       + times.format_list(tuning.ranking[0].policy.slices)
-      + (if tuning.has_several_pairs { pair_text(tuning.ranking[0].policy.settings) } else { "" })
+      + (if tuning.has_several_pairs { pair_text(tuning.ranking[0].policy.pair) } else { "" })
       + ".\n"
       + lateness_notice(tuning.ranking[0].score)
 
   Trial { policy, score } = tuning.best()
   tables = tuning.ranking.size.with_noun("table", "tables")
   slices = times.format_list(policy.slices)
-  pair = if tuning.has_several_pairs { pair_text(policy.settings) } else { "" }
+  pair = if tuning.has_several_pairs { pair_text(policy.pair) } else { "" }
   "Tried {tables}, and recommend {slices}{pair}.\n{lateness_notice(score)}"
 }
 
-fn pair_text(settings: Settings) -> Text {
-  " with allowance {settings.slices_per_allowance} and boost {times.format(settings.boost_period)}"
+fn pair_text(pair: Pair) -> Text {
+  " with allowance {pair.slices_per_allowance} and boost {times.format(pair.boost_period)}"
 }
 
 // No table has less lateness than the best one, so if that misses a run, they all do.
@@ -50,10 +50,10 @@ fn ranking_table(tuning: Tuning, top: Count) -> Text {
   var rows: List<List<Text>> = [headings + ["Slices"]]
   for at, trial in tuning.ranking {
     if at >= top and trial != tuning.textbook { continue }
-    Policy { slices, settings } = trial.policy
+    Policy { slices, pair, .. } = trial.policy
     var row: List<Text> = ["{at + 1}", score_text(trial.score)]
     if tuning.has_several_pairs {
-      row += ["{settings.slices_per_allowance}", times.format(settings.boost_period)]
+      row += ["{pair.slices_per_allowance}", times.format(pair.boost_period)]
     }
 
     note = if trial == tuning.textbook { " (the textbook table)" } else { "" }

@@ -1,5 +1,5 @@
-// Searches for the policy with the best score. Each choice of settings gets a search of its own for
-// a table of slices, and they all go in one ranking.
+// Searches for the policy with the best score. Each pair of an allowance and a boost gets a search
+// of its own for a table of slices, and they all go in one ranking.
 //
 // A search starts with a textbook table and a coarse grid. Then it keeps taking the best table
 // whose neighbors haven't been tried, and trying those. Nothing is random, and each batch is chosen
@@ -11,21 +11,28 @@ import parallel
 import ./counts { Count }
 import ./figures { Score, ScoreKey }
 import ./ladder { rungs_per_doubling }
-import ./policy { AllowanceTooLong, Choices, Policy, Settings, Slices }
+import ./policy { AllowanceTooLong, Pair, Pairs, Policy, Slices }
 import ./queues { max_levels }
 import ./simulation
-import ./times { Span }
+import ./times { Span, Time }
 import ./workload { Workload }
 
 pub type LevelCount = Int where 1 <= it <= max_levels
 
-pub data Search { levels: LevelCount, shortest: Span, longest: Span, tries: Count, tick: Span = 1 }
-  where shortest <= longest
+// What every pair's search has in common.
+pub data Search {
+  levels: LevelCount,
+  shortest: Span,
+  longest: Span,
+  tries: Count,
+  tick: Span = 1,
+  switch_cost: Time,
+} where shortest <= longest
 
 pub data Trial { policy: Policy, score: Score }
 
-// `ranking` has every table that was tried, with the best first. `textbook` has the same settings
-// as the best.
+// `ranking` has every table that was tried, with the best first. `textbook` has the same pair as
+// the best.
 pub data Tuning { textbook: Trial, ranking: List<Trial>, has_several_pairs: Bool }
 
 pub fn Tuning.best(self) -> read Trial { @ranking[0] }
@@ -38,7 +45,7 @@ const textbook_top_slice = 10_000
 // How many rungs a slice may move at once. The long moves get across flat stretches.
 const moves = [1, -1, 2, -2, 4, -4, 8, -8, 16, -16]
 
-pub fn tune(tasks: Workload, choices: Choices, search: Search) -> Tuning {
+pub fn tune(tasks: Workload, pairs: Pairs, search: Search) -> Tuning {
   claim if succeeds {
     result.ranking.size > 0
       and every trial in result.ranking { result.ranking[0].score.is_no_worse_than(trial.score) }
@@ -53,25 +60,25 @@ pub fn tune(tasks: Workload, choices: Choices, search: Search) -> Tuning {
 
   // Every table that was scored is in the ranking, so none of them beats the first.
   claim if succeeds {
-    every try_tables(_, _, _) returned trials {
+    every try_tables(_, _, _, _) returned trials {
       every trial in trials {
         result.ranking.has(trial) and result.ranking[0].score.is_no_worse_than(trial.score)
       }
     }
   }
 
-  // The ranking has just what each choice's own search tries, which the other choices don't affect.
-  // So by the first claim, the recommendation is never worse than that of any one choice alone.
+  // The ranking has just what each pair's own search tries, which the other pairs don't affect.
+  // So by the first claim, the recommendation is never worse than that of any one pair alone.
   claim if succeeds {
-    every settings in choices {
-      explore(tasks, settings, search) returns alone
+    every pair in pairs {
+      explore(tasks, pair, search) returns alone
         and every trial in alone { result.ranking.has(trial) }
     }
   }
 
   claim if succeeds {
     every trial in result.ranking {
-      explore(tasks, trial.policy.settings, search) returns alone and alone.has(trial)
+      explore(tasks, trial.policy.pair, search) returns alone and alone.has(trial)
     }
   }
 
@@ -81,13 +88,16 @@ pub fn tune(tasks: Workload, choices: Choices, search: Search) -> Tuning {
   // Running a ranked table again gives its score, with its count of misses.
   claim if succeeds {
     every trial in result.ranking {
-      is_repeatable(tasks, trial) and choices.has(trial.policy.settings)
+      is_repeatable(tasks, trial)
+        and pairs.has(trial.policy.pair)
+        and trial.policy.switch_cost == search.switch_cost
     }
   }
 
-  // The textbook table is judged under the winner's settings.
+  // The textbook table is judged under the winner's pair and switch cost.
   claim if succeeds {
-    result.textbook.policy.settings == result.ranking[0].policy.settings
+    result.textbook.policy.pair == result.ranking[0].policy.pair
+      and result.textbook.policy.switch_cost == result.ranking[0].policy.switch_cost
   }
 
   // Every slice is a whole number of ticks, and at least one.
@@ -97,37 +107,39 @@ pub fn tune(tasks: Workload, choices: Choices, search: Search) -> Tuning {
   }
 
   var tried = List<Trial>()
-  for at, settings in choices {
+  for at, pair in pairs {
     // `tried` holds just what the searches so far have tried. The prover can find the first three
     // of these by itself, but only with a long search.
     invariant every done in 0..at {
-      explore(tasks, choices[done], search) returns alone
+      explore(tasks, pairs[done], search) returns alone
         and every trial in alone { tried.has(trial) }
     }
 
     invariant every trial in tried {
-      is_repeatable(tasks, trial) and choices.has(trial.policy.settings)
+      is_repeatable(tasks, trial)
+        and pairs.has(trial.policy.pair)
+        and trial.policy.switch_cost == search.switch_cost
     }
 
     invariant every trial in tried {
-      explore(tasks, trial.policy.settings, search) returns alone and alone.has(trial)
+      explore(tasks, trial.policy.pair, search) returns alone and alone.has(trial)
     }
 
-    invariant every try_tables(_, _, _) returned trials {
+    invariant every try_tables(_, _, _, _) returned trials {
       every trial in trials { tried.has(trial) }
     }
 
-    tried.append(explore(tasks, settings, search))
+    tried.append(explore(tasks, pair, search))
   }
 
   ranking = ranked(tried)
-  textbook = textbook_trial(ranking, ranking[0].policy.settings, search)
-  Tuning { textbook, ranking, has_several_pairs: choices.size > 1 }
+  textbook = textbook_trial(ranking, ranking[0].policy.pair, search)
+  Tuning { textbook, ranking, has_several_pairs: pairs.size > 1 }
 }
 
-fn textbook_trial(trials: [Trial], settings: Settings, search: Search) -> Trial {
+fn textbook_trial(trials: [Trial], pair: Pair, search: Search) -> Trial {
   slices = textbook_slices(ladder.between(search.shortest, search.longest), search)
-  trials.first_where(trial => trial.policy.settings == settings and trial.policy.slices == slices)
+  trials.first_where(trial => trial.policy.pair == pair and trial.policy.slices == slices)
     else panic("every search tries the textbook table")
 }
 
@@ -146,16 +158,18 @@ fn ranked(take tried: List<Trial>) -> List<Trial> {
 
 // Returns the trials in the order that they were chosen. The textbook table is the first, so it's
 // always tried. There are fewer than `search.tries` only if every table has been tried.
-fn explore(tasks: Workload, settings: Settings, search: Search) -> List<Trial> {
+fn explore(tasks: Workload, pair: Pair, search: Search) -> List<Trial> {
   claim if succeeds {
-    every try_tables(_, _, _) returned trials {
+    every try_tables(_, _, _, _) returned trials {
       every trial in trials { result.has(trial) }
     }
   }
 
   claim if succeeds {
     every trial in result {
-      is_repeatable(tasks, trial) and trial.policy.settings == settings
+      is_repeatable(tasks, trial)
+        and trial.policy.pair == pair
+        and trial.policy.switch_cost == search.switch_cost
     }
   }
 
@@ -169,7 +183,7 @@ fn explore(tasks: Workload, settings: Settings, search: Search) -> List<Trial> {
   var tried = List<Trial>(), seen = Set<Table>(), leads = Leads {}
   var proposed = [textbook] + grid(lengths.size, search.levels)
   loop {
-    invariant every try_tables(_, _, _) returned trials {
+    invariant every try_tables(_, _, _, _) returned trials {
       every trial in trials { tried.has(trial) }
     }
 
@@ -183,7 +197,8 @@ fn explore(tasks: Workload, settings: Settings, search: Search) -> List<Trial> {
       }
     }
 
-    trials = try_tables(tasks, settings, batch.map(table => slices_of(table, lengths)))
+    trials =
+      try_tables(tasks, pair, search.switch_cost, batch.map(table => slices_of(table, lengths)))
     for at, trial in trials { leads.add(batch[at], trial.score.key()) }
     tried.append(trials)
     if tried.size == search.tries { return tried }
@@ -223,7 +238,7 @@ fn Leads.add(edit self, take table: Table, score: ScoreKey) {
 
 fn Leads.take_best(edit self) -> Table? { (try @heap.pop((a, b) => a < b)).table }
 
-fn try_tables(tasks: Workload, settings: Settings, tables: [List<Span>]) -> List<Trial> {
+fn try_tables(tasks: Workload, pair: Pair, switch_cost: Time, tables: [List<Span>]) -> List<Trial> {
   // There's one trial for each table.
   claim if succeeds {
     result.size == tables.size and every at, trial in result { trial.policy.slices == tables[at] }
@@ -231,20 +246,22 @@ fn try_tables(tasks: Workload, settings: Settings, tables: [List<Span>]) -> List
 
   claim if succeeds {
     every trial in result {
-      is_repeatable(tasks, trial) and trial.policy.settings == settings
+      is_repeatable(tasks, trial)
+        and trial.policy.pair == pair
+        and trial.policy.switch_cost == switch_cost
     }
   }
 
-  parallel.map(tables, slices => try_table(tasks, settings, slices))
+  parallel.map(tables, slices => try_table(tasks, pair, switch_cost, slices))
 }
 
-fn try_table(tasks: Workload, settings: Settings, slices: Slices) -> Trial {
-  policy = Policy { slices, settings }
+fn try_table(tasks: Workload, pair: Pair, switch_cost: Time, slices: Slices) -> Trial {
+  policy = Policy { slices, pair, switch_cost }
   Trial { policy, score: figures.measure(tasks, policy).score() }
 }
 
-// Whether running the trial's policy again gives its score. It doesn't call
-// `try_table`, or a slip there would be in the claim too.
+// Whether running the trial's policy again gives its score. It doesn't call `try_table`, or a slip
+// there would be in the claim too.
 spec fn is_repeatable(tasks: Workload, trial: Trial) -> Bool {
   figures.measure(tasks, trial.policy) returns again and again.score() == trial.score
 }

@@ -17,7 +17,7 @@ data SignsUnder { best: [Signs], textbook: [Signs], stock: [Signs] }
 // takes a simulation.
 pub fn find(tasks: Workload, tuning: Tuning, under_best: [Signs]) -> Warnings {
   claim if succeeds {
-    result.stock_policy == Policy.stock(tuning.ranking[0].policy.settings.switch_cost)
+    result.stock_policy == Policy.stock(tuning.ranking[0].policy.switch_cost)
   }
 
   // The warnings compare the signs that `run` finds under each policy.
@@ -29,7 +29,7 @@ pub fn find(tasks: Workload, tuning: Tuning, under_best: [Signs]) -> Warnings {
     })
   }
 
-  stock_policy = Policy.stock(tuning.best().policy.settings.switch_cost)
+  stock_policy = Policy.stock(tuning.best().policy.switch_cost)
   textbook = cheating.watch(tasks, tuning.textbook.policy)
   stock = cheating.watch(tasks, stock_policy)
   hidden = hidden_suspects(tasks, SignsUnder { best: under_best, textbook, stock })

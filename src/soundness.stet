@@ -71,11 +71,11 @@ spec fn Machine.agrees_with_books(self) -> Bool {
   books = @audit.books
   books.records.size == @tasks.size
     and books.policy.has_levels(@levels)
-    and books.policy.pair.boost_period == @boost_period
-    and books.policy.switch_cost == @switch_cost
+    and books.policy.pair.boost_period == @timing.boost_period
+    and books.policy.switch_cost == @timing.switch_cost
     and books.last_boost <= @now
     and books.next_boost() == @next_boost
-    and @next_boost % @boost_period == 0
+    and @next_boost % @timing.boost_period == 0
     and books.are_levels_earned()
     and books.last_task == @last_task
     and (books.free_at == @now or (books.free_at < @now and @has_skipped_to_wake_up()))

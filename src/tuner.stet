@@ -100,6 +100,8 @@ pub fn tune(tasks: Workload, pairs: Pairs, search: Search) -> Tuning {
       and result.textbook.policy.switch_cost == result.ranking[0].policy.switch_cost
   }
 
+  claim if succeeds { result.has_several_pairs == (pairs.size > 1) }
+
   // Every slice is a whole number of ticks, and at least one.
   claim if succeeds {
     result.textbook.is_in_ticks(search.tick)

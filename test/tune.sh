@@ -73,3 +73,7 @@ expect_miner_warning "$textbook" "$desktop"
 expect_miner_warning "$stock" "$desktop" --tick 4ms
 expect_miner_warning "$textbook" "$deadlines" --allowance 1,2,4 --boost 50ms,100ms,1s
 expect_miner_warning "$stock" "$deadlines" --allowance 1,2 --boost 50ms
+
+# These are README.md's examples of the two warnings.
+expect_miner_warning "$textbook" "$(dirname "$0")/../examples/fitted.txt"
+expect_miner_warning "$stock" "$(dirname "$0")/../examples/fitted.txt" --tick 4ms

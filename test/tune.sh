@@ -55,25 +55,27 @@ test "$(sort -u tables | wc -l)" -eq 2000
 cut -d ' ' -f 2 tables | tr , '\n' | awk '!/^[1-9][0-9]*ms$/ || $0 % 4 != 0 { exit 1 }'
 expect_same_rerun "$deadlines" ticked
 
-# Tunes the workload $2 with a miner whose bursts are cut to fit a slice of 10ms, and any further
-# options. Checks that the only warning is that the policy $1 suspects the miner.
+# Tunes the workload on standard input with the options after $1, and checks that the only warning
+# is that the policy $1 suspects the miner.
 expect_miner_warning() {
   judge=$1
-  workload=$2
-  shift 2
-  sed 's/^miner:.*/miner: start 4s, run 9.9ms, repeat 300/' "$workload" \
-    | "$PROGRAM" tune - "$@" > fitted
-  test "$(grep '^Suspected' fitted)" = "Suspected under $judge, but not the recommended one: miner"
+  shift
+  "$PROGRAM" tune - "$@" > warned
+  test "$(grep '^Suspected' warned)" = "Suspected under $judge, but not the recommended one: miner"
 }
 
-# The winner clears that miner, but it's still named, and neither ticks nor lists hide it.
 textbook='the textbook table'
 stock='the stock policy (--slices 10ms,20ms,40ms,80ms --allowance 2 --boost 1s)'
-expect_miner_warning "$textbook" "$desktop"
-expect_miner_warning "$stock" "$desktop" --tick 4ms
-expect_miner_warning "$textbook" "$deadlines" --allowance 1,2,4 --boost 50ms,100ms,1s
-expect_miner_warning "$stock" "$deadlines" --allowance 1,2 --boost 50ms
+
+# A miner whose bursts are cut to fit a slice of 10ms is named, though the winner clears it. Neither
+# ticks nor lists hide it.
+fit_miner() { sed 's/^miner:.*/miner: start 4s, run 9.9ms, repeat 300/' "$1"; }
+fit_miner "$desktop" | expect_miner_warning "$textbook"
+fit_miner "$desktop" | expect_miner_warning "$stock" --tick 4ms
+fit_miner "$deadlines" | expect_miner_warning "$textbook" --allowance 1,2,4 --boost 50ms,100ms,1s
+fit_miner "$deadlines" | expect_miner_warning "$stock" --allowance 1,2 --boost 50ms
 
 # These are README.md's examples of the two warnings.
-expect_miner_warning "$textbook" "$(dirname "$0")/../examples/fitted.txt"
-expect_miner_warning "$stock" "$(dirname "$0")/../examples/fitted.txt" --tick 4ms
+fitted="$(dirname "$0")/../examples/fitted.txt"
+expect_miner_warning "$textbook" < "$fitted"
+expect_miner_warning "$stock" --tick 4ms < "$fitted"
